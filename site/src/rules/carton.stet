@@ -18,9 +18,15 @@ pub fn Carton.slide(self, from: Cell, direction: Direction) -> Cell {
   claim is_downhill(from, result, direction)
   claim @is_blocked(result, direction)
   claim every partition in @partitions { not separates(partition, from, result) }
+  claim terminates
 
   var cell = from
-  while not @is_blocked(cell, direction) { cell = cell.neighbor(direction) }
+  while not @is_blocked(cell, direction) {
+    decreases @grid.columns + @grid.rows - cell.column * direction.dx - cell.row * direction.dy
+
+    cell = cell.neighbor(direction)
+  }
+
   cell
 }
 

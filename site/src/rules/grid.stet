@@ -40,3 +40,19 @@ pub fn column_letter(column: Int) -> Text { "{Char(u8(column) + 'A')}" }
 pub fn Cell.name(self) -> Text { "{column_letter(@column)}{@row + 1}" }
 
 pub fn Grid.has(self, cell: Cell) -> Bool { 0 <= cell.column < @columns and 0 <= cell.row < @rows }
+
+// The next edge along the same straight line.
+pub fn Edge.continuation(self) -> Edge {
+  match @orientation {
+    :horizontal => Edge { ..self, column: @column + 1 }
+    :vertical => Edge { ..self, row: @row + 1 }
+  }
+}
+
+// Whether the edge has a cell on both sides, so that a partition could stand there.
+pub fn Grid.is_inner(self, edge: Edge) -> Bool {
+  match edge.orientation {
+    :horizontal => 0 <= edge.column < @columns and 0 < edge.row < @rows
+    :vertical => 0 < edge.column < @columns and 0 <= edge.row < @rows
+  }
+}
