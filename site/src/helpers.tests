@@ -1,0 +1,21 @@
+// Steps that the page tests share. Most of them play Large No. 1, which is the first parcel:
+//
+//         A   B   C   D   E
+//       +---+---+---+---+---+
+//     1 |       |           |
+//       +   +   +   +---+   +
+//     2 |       |     B     |
+//       +   +---+   +   +   +
+//     3 |                   |
+//       +   +   +---+   +   +
+//     4 |         O |   |   |
+//       +---+---+---+---+---+
+//
+// In the picture of its lid, the grid starts at 48, 48 and each cell is 120 wide.
+import test_tabs { BrowserTab }
+
+pub const shortest_route = "left down left down right"
+
+pub fn tilt(tab: BrowserTab, directions: Str) {
+  for direction in directions.words() { tab.click("Tilt {direction}") }
+}

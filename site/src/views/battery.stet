@@ -1,0 +1,31 @@
+import ../rules/game { Move }
+import ../rules/grid { Cell }
+import ./plan { Plan }
+
+pub view Battery() {
+  <g class="battery" transform="rotate(-18)">
+    <rect class="terminal" x="20" y="-4.5" width="8" height="9" rx="2"/>
+    <rect class="jacket" x="-26" y="-11" width="49" height="22" rx="4"/>
+    <path class="cap" d="M7 -11h12a4 4 0 0 1 4 4v14a4 4 0 0 1 -4 4h-12z"/>
+    <path class="signs" d="M11.5 0h7M15 -3.5v7"/>
+    <path class="bolt" d="M-19 2l11 -7v4.5l9 -1.5l-11 7v-4.5z"/>
+    <path class="gleam" d="M-21 -7.5h39"/>
+  </g>
+}
+
+// Draws its children in `cell`, sliding them there if the battery has just moved.
+pub view Sliding(plan: Plan, cell: Cell, move: Move?, children: view()) {
+  live from = move?.from else cell
+
+  <g transform={plan.place_in(cell)}>
+    // A new key starts the animation again, so that quick tilts never cut a corner.
+    <g
+      key={cell.name()}
+      class="sliding"
+      style.--from-x="{(@from.column - cell.column) * 100}px"
+      style.--from-y="{(@from.row - cell.row) * 100}px"
+    >
+      children()
+    </g>
+  </g>
+}

@@ -1,0 +1,27 @@
+svg {
+  display: block;
+  width: 100%;
+  height: auto;
+  border-radius: 3px 3px 0 0;
+  background:
+    repeating-linear-gradient(90deg, #0000 0 5px, #7a4a1608 5px 9px),
+    radial-gradient(130% 120% at 30% 15%, #e9c590, #d5a666);
+  box-shadow: inset 0 0 0 2px #f4d9ac80;
+  user-select: none;
+}
+
+text { fill: var(--print); font-weight: 700; text-anchor: middle; dominant-baseline: central; }
+
+.tape { fill: #fff3d6; opacity: 0.25; }
+.grid-line { stroke: var(--print); stroke-width: 1.5; stroke-dasharray: 2 6; opacity: 0.55; }
+.border { fill: none; stroke: var(--print); stroke-width: 4; stroke-linejoin: round; }
+.coordinate { font-size: 22px; }
+
+.cut-edge { fill: #9a6a30; }
+.darkness { fill: #21140a; }
+.hand-hole text { font-size: 11px; letter-spacing: 0.06em; }
+
+@media (width < 40rem) {
+  .coordinate { font-size: 27px; }
+  .grid-line { stroke-width: 2.5; }
+}

@@ -1,0 +1,60 @@
+// The top of the carton, which is also the player's map.
+import ../rules/grid { column_letter }
+import ../session
+import ./battery { Battery, Sliding }
+import ./plan { Plan, rim }
+
+pub view Lid(plan: Plan) {
+  live hole = session.parcel.carton.hole
+
+  <svg
+    id="lid"
+    viewBox="0 0 {plan.width()} {plan.height()}"
+    role="img"
+    aria-label="The lid, {plan.grid.columns} cells by {plan.grid.rows}, with the hand hole at {@hole.name()}"
+  >
+    <Tape plan={plan}/>
+    <PrintedGrid plan={plan}/>
+    <HandHole plan={plan}/>
+  </svg>
+}
+
+view Tape(plan: Plan) {
+  <rect class="tape" y={plan.height() / 2.0 - 34.0} width={plan.width()} height="68"/>
+}
+
+view PrintedGrid(plan: Plan) {
+  live far = plan.corner(plan.grid.columns, plan.grid.rows)
+  live half_cell = plan.cell_size() / 2.0
+
+  for column in 0..plan.grid.columns {
+    x = plan.corner(column, 0).x
+    <path class="grid-line" d="M{x} {rim}V{@far.y}"/>
+    <text class="coordinate" x={x + @half_cell} y={rim / 2.0}>{column_letter(column)}</text>
+  }
+  for row in 0..plan.grid.rows {
+    y = plan.corner(0, row).y
+    <path class="grid-line" d="M{rim} {y}H{@far.x}"/>
+    <text class="coordinate" x={rim / 2.0} y={y + @half_cell}>"{row + 1}"</text>
+  }
+  <path class="border" d="M{rim} {rim}H{@far.x}V{@far.y}H{rim}z"/>
+}
+
+// The real battery is always drawn, but shows only through the hole, as when it's sliding past.
+view HandHole(plan: Plan) {
+  live placing = plan.place_in(session.parcel.carton.hole)
+
+  <clipPath id="through-hole">
+    <rect transform={@placing} x="-40" y="-24" width="80" height="48" rx="24"/>
+  </clipPath>
+  <g class="hand-hole" transform={@placing}>
+    <rect class="cut-edge" x="-42" y="-27" width="84" height="53" rx="26"/>
+    <rect class="darkness" x="-40" y="-23" width="80" height="47" rx="24"/>
+    <text y="38">"HAND HOLE"</text>
+  </g>
+  <g clip-path="url(#through-hole)">
+    <Sliding plan={plan} cell={session.game.battery} move={session.game.last_move}>
+      <Battery/>
+    </Sliding>
+  </g>
+}

@@ -1,0 +1,35 @@
+// Where things go in the picture of the lid, in the units of its viewBox.
+import ../rules/grid { Cell, Edge, Grid }
+
+// The rim around the grid has room for its letters and numbers.
+pub const rim = 48.0
+
+const grid_height = 480.0
+
+pub data Point { x: F64, y: F64 }
+
+pub data Plan { grid: Grid }
+
+pub fn Plan.cell_size(self) -> F64 { grid_height / F64(@grid.rows) }
+pub fn Plan.width(self) -> F64 { F64(@grid.columns) * @cell_size() + 2.0 * rim }
+pub fn Plan.height(self) -> F64 { grid_height + 2.0 * rim }
+
+// Things that sit in a cell are drawn for one that's 100 units wide, and scaled by this.
+pub fn Plan.zoom(self) -> F64 { @cell_size() / 100.0 }
+
+// The top left corner of the cell at this column and row.
+pub fn Plan.corner(self, column: Int, row: Int) -> Point {
+  Point { x: rim + F64(column) * @cell_size(), y: rim + F64(row) * @cell_size() }
+}
+
+pub fn Plan.center(self, cell: Cell) -> Point {
+  corner = @corner(cell.column, cell.row)
+  Point { x: corner.x + @cell_size() / 2.0, y: corner.y + @cell_size() / 2.0 }
+}
+
+// The SVG transform that puts a drawing in the middle of a cell.
+pub fn Plan.place_in(self, cell: Cell) -> Text {
+  "translate({@center(cell).pair()}) scale({@zoom()})"
+}
+
+pub fn Point.pair(self) -> Text { "{@x.to_fixed(0)} {@y.to_fixed(0)}" }

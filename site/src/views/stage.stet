@@ -1,0 +1,45 @@
+// The carton on the floor, with a button to tip it each way.
+import icons { Icon }
+import ../rules/grid { Direction }
+import ../session
+import ./lid { Lid }
+import ./plan { Plan }
+
+pub view Stage() {
+  live layout = Plan { grid: session.parcel.carton.grid }
+
+  <section class="stage" aria-label="The parcel">
+    <div class="floor" style.--aspect={@layout.width() / @layout.height()}>
+      <div class="rig">
+        <div class="carton" key={session.order.code()} data-leaning={session.leaning?.name}>
+          <Lid plan={@layout}/>
+          <Front/>
+        </div>
+      </div>
+      <div class="tilts">
+        for direction in [Direction.left, :up, :down, :right] {
+          <button
+            class="plain tilt {direction.name}"
+            aria-label="Tilt {direction.name}"
+            disabled={session.game.is_won()}
+            on.click={session.tilt(direction)}
+          >
+            <Icon name={icons.arrow_big_up}/>
+          </button>
+        }
+      </div>
+    </div>
+  </section>
+}
+
+view Front() {
+  <div class="front" aria-hidden="true">
+    <span class="symbols">
+      <Icon name={icons.arrow_up_from_line}/>
+      <Icon name={icons.wine}/>
+      <Icon name={icons.umbrella}/>
+    </span>
+    <span class="caution">"Do not tilt"</span>
+    <span class="sticker"><b>{session.order.title()}</b>"Contents: 1 × AA"</span>
+  </div>
+}
