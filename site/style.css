@@ -21,7 +21,13 @@ body {
   background: radial-gradient(70% 75% at 38% 52%, #2c636a, #0000) var(--floor);
 }
 
-.page { max-width: 100rem; margin-inline: auto; padding: 1rem 1.5rem; overflow-x: clip; }
+.page {
+  max-width: 100rem;
+  margin-inline: auto;
+  padding: 1rem 1.5rem;
+  overflow-x: clip;
+  background: none;
+}
 
 @media (width < 40rem) {
   .page { padding: 0.6rem; }

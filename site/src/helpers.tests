@@ -12,10 +12,13 @@
 //       +---+---+---+---+---+
 //
 // In the picture of its lid, the grid starts at 48, 48 and each cell is 120 wide.
-import test_tabs { BrowserTab }
+import test_tabs { BrowserTab, css }
 
 pub const shortest_route = "left down left down right"
 
 pub fn tilt(tab: BrowserTab, directions: Str) {
   for direction in directions.words() { tab.click("Tilt {direction}") }
 }
+
+// The four readings, in reading order.
+pub fn dials(tab: BrowserTab) -> Text { tab.texts(css(".scale .grams")).join(", ") }

@@ -9,6 +9,7 @@ var tilts: List<Direction> = []
 
 pub live parcel = packer.pack(@order)
 pub live game = Game.replay(@parcel, @tilts)
+pub live readings = @game.readings()
 
 // The way that the carton is tipped just now. This is only for show.
 pub var leaning: Direction? = none

@@ -16,12 +16,15 @@ text { fill: var(--print); font-weight: 700; text-anchor: middle; dominant-basel
 .grid-line { stroke: var(--print); stroke-width: 1.5; stroke-dasharray: 2 6; opacity: 0.55; }
 .border { fill: none; stroke: var(--print); stroke-width: 4; stroke-linejoin: round; }
 .coordinate { font-size: 22px; }
+.column-grams { fill: #12457e; font-size: 21px; }
+.row-grams { fill: #8a1d10; font-size: 21px; }
+tspan { font-size: 0.7em; }
 
 .cut-edge { fill: #9a6a30; }
 .darkness { fill: #21140a; }
 .hand-hole text { font-size: 11px; letter-spacing: 0.06em; }
 
 @media (width < 40rem) {
-  .coordinate { font-size: 27px; }
+  .coordinate, .column-grams, .row-grams { font-size: 24px; }
   .grid-line { stroke-width: 2.5; }
 }

@@ -1,4 +1,5 @@
 // The top of the carton, which is also the player's map.
+import ../rules/scales { far_share }
 import ../rules/grid { column_letter }
 import ../session
 import ./battery { Battery, Sliding }
@@ -23,6 +24,8 @@ view Tape(plan: Plan) {
   <rect class="tape" y={plan.height() / 2.0 - 34.0} width={plan.width()} height="68"/>
 }
 
+// Opposite each letter is what the right pair of scales reads when the battery is in that column,
+// and opposite each number is what the bottom pair reads when it's in that row.
 view PrintedGrid(plan: Plan) {
   live far = plan.corner(plan.grid.columns, plan.grid.rows)
   live half_cell = plan.cell_size() / 2.0
@@ -31,11 +34,17 @@ view PrintedGrid(plan: Plan) {
     x = plan.corner(column, 0).x
     <path class="grid-line" d="M{x} {rim}V{@far.y}"/>
     <text class="coordinate" x={x + @half_cell} y={rim / 2.0}>{column_letter(column)}</text>
+    <text class="column-grams" x={x + @half_cell} y={@far.y + rim / 2.0}>
+      "{far_share(column, plan.grid.columns)}" <tspan>"g"</tspan>
+    </text>
   }
   for row in 0..plan.grid.rows {
     y = plan.corner(0, row).y
     <path class="grid-line" d="M{rim} {y}H{@far.x}"/>
     <text class="coordinate" x={rim / 2.0} y={y + @half_cell}>"{row + 1}"</text>
+    <text class="row-grams" x={@far.x + rim / 2.0} y={y + @half_cell}>
+      "{far_share(row, plan.grid.rows)}" <tspan>"g"</tspan>
+    </text>
   }
   <path class="border" d="M{rim} {rim}H{@far.x}V{@far.y}H{rim}z"/>
 }

@@ -54,7 +54,7 @@
   display: flex;
   align-items: center;
   justify-content: space-between;
-  padding-inline: 4cqw;
+  padding-inline: 3cqw;
   background: linear-gradient(#b9853f, #94632a);
   color: #43280c;
   transform: rotateX(-90deg);
@@ -102,7 +102,7 @@
 .tilt:active:enabled { transform: translateY(3px); box-shadow: 0 1px 0 #b3811a; }
 .tilt:focus-visible { outline: 3px solid #fff; outline-offset: 3px; }
 .tilt:disabled { opacity: 0.2; }
-.tilt :global(svg) { width: 60%; height: 60%; fill: currentColor; rotate: var(--turn); }
+.tilt :global(svg) { width: 2rem; height: 2rem; fill: currentColor; rotate: var(--turn); }
 
 .tilt.up { --turn: 0deg; left: 50%; top: 3.8cqw; }
 .tilt.down { --turn: 180deg; left: 50%; top: calc(100% - 4.2cqw); }

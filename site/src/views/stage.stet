@@ -1,5 +1,6 @@
 // The carton on the floor, with a button to tip it each way.
 import icons { Icon }
+import ./dials { Dials }
 import ../rules/grid { Direction }
 import ../session
 import ./lid { Lid }
@@ -11,6 +12,7 @@ pub view Stage() {
   <section class="stage" aria-label="The parcel">
     <div class="floor" style.--aspect={@layout.width() / @layout.height()}>
       <div class="rig">
+        <Dials readings={session.readings}/>
         <div class="carton" key={session.order.code()} data-leaning={session.leaning?.name}>
           <Lid plan={@layout}/>
           <Front/>
@@ -37,7 +39,6 @@ view Front() {
     <span class="symbols">
       <Icon name={icons.arrow_up_from_line}/>
       <Icon name={icons.wine}/>
-      <Icon name={icons.umbrella}/>
     </span>
     <span class="caution">"Do not tilt"</span>
     <span class="sticker"><b>{session.order.title()}</b>"Contents: 1 × AA"</span>
