@@ -29,6 +29,18 @@ body {
   background: none;
 }
 
+main {
+  display: grid;
+  grid-template-columns: minmax(0, 1fr) 21rem;
+  align-items: center;
+  gap: 1.25rem;
+}
+
+@media (width < 62rem) {
+  main { grid-template-columns: minmax(0, 1fr); }
+  main > aside { width: min(100%, 32rem); margin-inline: auto; }
+}
+
 @media (width < 40rem) {
   .page { padding: 0.6rem; }
 }

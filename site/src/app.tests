@@ -1,5 +1,5 @@
 import test_tabs { css, open_tab, wait }
-import ./helpers { dials, shortest_route, tilt }
+import ./helpers { dials, said, score, shortest_route, tilt }
 
 with test_tabs
 
@@ -40,4 +40,41 @@ test "the rim says what each pair of scales reads for each column and row" {
   tab = open_tab("/")
   expect tab.texts(css(".column-grams")) == ["2g", "7g", "12g", "17g", "22g"]
   expect tab.texts(css(".row-grams")) == ["3g", "9g", "15g", "21g"]
+}
+
+test "the slip does the sums, and the lid marks where they lead" {
+  tab = open_tab("/")
+  expect tab.texts(css(".sums dd")) == ["11+6 = 17 g", "col D", "3+6 = 9 g", "row 2", "24 g"]
+  expect tab.attribute(css(".marker > g"), "transform") == "translate(468 228) scale(1.2)"
+  tilt(tab, "left down left")
+  expect tab.texts(css(".sums dd")) == ["1+1 = 2 g", "col A", "14+1 = 15 g", "row 3", "24 g"]
+  expect tab.attribute(css(".marker > g"), "transform") == "translate(108 348) scale(1.2)"
+  expect (tab.attribute(css(".column-ring"), "style") else "").contains("108px 552px")
+  expect (tab.attribute(css(".row-ring"), "style") else "").contains("672px 348px")
+}
+
+test "the slip counts every tilt, and says what stopped the battery" {
+  tab = open_tab("/")
+  expect said(tab)
+    == "The scales put the battery at D2. Tilt the box until it stops under the hand hole at C4."
+  tilt(tab, "up")
+  expect said(tab) == "It didn't budge from D2. There must be a partition above it."
+  tilt(tab, "right")
+  expect said(tab) == "Thunk. It slid right to E2. That's the side of the box."
+  tilt(tab, "left")
+  expect said(tab) == "Thunk. It slid left to C2. There must be a partition on its left."
+  expect score(tab) == ["3", "5"]
+}
+
+test "with nothing marked, only the scales say where the battery is" {
+  tab = open_tab("/")
+  tab.click("Nothing")
+  tab.reload()
+  expect said(tab).starts_with("It's in there somewhere.")
+  tilt(tab, "down")
+  expect tab.count(css(".marker, .column-ring, .row-ring")) == 0
+  expect tab.texts(css(".sums dd")) == ["2+15 = 17 g", "col ?", "6+15 = 21 g", "row ?", "24 g"]
+  expect said(tab) == "You tilt it down. Rattle, rattle, thunk. What do the scales say?"
+  tilt(tab, "left")
+  expect said(tab) == "You tilt it left. Not a sound, and the needles stay put."
 }

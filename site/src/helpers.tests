@@ -22,3 +22,6 @@ pub fn tilt(tab: BrowserTab, directions: Str) {
 
 // The four readings, in reading order.
 pub fn dials(tab: BrowserTab) -> Text { tab.texts(css(".scale .grams")).join(", ") }
+
+pub fn score(tab: BrowserTab) -> List<Text> { tab.texts(css(".score dd")) }
+pub fn said(tab: BrowserTab) -> Text { tab.texts(css(".commentary")).join("") }

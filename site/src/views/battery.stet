@@ -13,6 +13,15 @@ pub view Battery() {
   </g>
 }
 
+// The battery as it's imagined, through the lid.
+pub view Outline() {
+  <circle class="halo" r="36"/>
+  <g class="outline" transform="rotate(-18)">
+    <rect x="-24" y="-10" width="44" height="20" rx="4"/>
+    <path d="M20 -4h5v8h-5M7 0h8M11 -4v8M-18 0h7"/>
+  </g>
+}
+
 // Draws its children in `cell`, sliding them there if the battery has just moved.
 pub view Sliding(plan: Plan, cell: Cell, move: Move?, children: view()) {
   live from = move?.from else cell

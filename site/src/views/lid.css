@@ -20,6 +20,10 @@ text { fill: var(--print); font-weight: 700; text-anchor: middle; dominant-basel
 .row-grams { fill: #8a1d10; font-size: 21px; }
 tspan { font-size: 0.7em; }
 
+.column-ring, .row-ring { fill: none; stroke-width: 3; transition: translate 340ms ease-in; }
+.column-ring { stroke: var(--blue); }
+.row-ring { stroke: var(--red); }
+
 .cut-edge { fill: #9a6a30; }
 .darkness { fill: #21140a; }
 .hand-hole text { font-size: 11px; letter-spacing: 0.06em; }

@@ -1,8 +1,8 @@
 // The top of the carton, which is also the player's map.
 import ../rules/scales { far_share }
-import ../rules/grid { column_letter }
+import ../rules/grid { Cell, column_letter }
 import ../session
-import ./battery { Battery, Sliding }
+import ./battery { Battery, Outline, Sliding }
 import ./plan { Plan, rim }
 
 pub view Lid(plan: Plan) {
@@ -17,6 +17,9 @@ pub view Lid(plan: Plan) {
     <Tape plan={plan}/>
     <PrintedGrid plan={plan}/>
     <HandHole plan={plan}/>
+    if session.marked_cell is some(cell) and not session.game.is_won() {
+      <Marker plan={plan} cell={cell}/>
+    }
   </svg>
 }
 
@@ -65,5 +68,20 @@ view HandHole(plan: Plan) {
     <Sliding plan={plan} cell={session.game.battery} move={session.game.last_move}>
       <Battery/>
     </Sliding>
+  </g>
+}
+
+// Rings the two readings on the rim, and outlines the battery where their column and row cross.
+view Marker(plan: Plan, cell: Cell) {
+  live center = plan.center(cell)
+
+  <g class="column-ring" style.translate="{@center.x}px {plan.height() - rim / 2.0}px">
+    <rect x="-27" y="-17" width="54" height="34" rx="17"/>
+  </g>
+  <g class="row-ring" style.translate="{plan.width() - rim / 2.0}px {@center.y}px">
+    <rect x="-22" y="-19" width="44" height="38" rx="17"/>
+  </g>
+  <g class="marker">
+    <Sliding plan={plan} cell={cell} move={session.game.last_move}><Outline/></Sliding>
   </g>
 }

@@ -1,0 +1,53 @@
+aside {
+  display: grid;
+  gap: 0.85rem;
+  padding: 1.1rem 1.25rem 1.6rem;
+  background: var(--paper);
+  color: var(--ink);
+  /* The bottom edge is torn off, like a receipt's. */
+  mask: conic-gradient(from -45deg at bottom, #000 90deg, #0000 0) 50% / 14px 100%;
+}
+
+h2 {
+  margin: 0 0 0.6rem;
+  font: 700 1.45rem / 1.1 var(--font-heading);
+  letter-spacing: 0.02em;
+  text-transform: uppercase;
+}
+
+h3, .score dt {
+  color: var(--faint-ink);
+  font: 700 0.72rem / 1.4 var(--font-sans);
+  letter-spacing: 0.08em;
+  text-transform: uppercase;
+}
+
+h3 { margin: 0 0 0.35rem; }
+dl, dd, p { margin: 0; }
+
+.score { display: flex; gap: 0; border: 2px solid; }
+.score > div { flex: 1; padding: 0.3rem 0.6rem; }
+.score > div + div { border-left: 2px solid; }
+.score dd { font: 700 1.8rem / 1.1 var(--font-typed); }
+
+/* This keeps its height, so that the buttons below don't jump about. */
+.commentary { min-height: 3lh; font-size: 1rem; line-height: 1.4; }
+
+.sums {
+  display: grid;
+  grid-template-columns: 1fr;
+  gap: 0.15rem;
+  padding-block: 0.65rem;
+  border-block: 1px dashed var(--faint-ink);
+  font-size: 0.88rem;
+}
+
+.sums > div { display: grid; grid-template-columns: 1fr auto 3.9rem; align-items: baseline; }
+.sums dt { color: inherit; }
+.sums dd { font-family: var(--font-typed); text-align: right; }
+.answer { font-weight: 700; }
+.for-column { color: var(--blue); }
+.for-row { color: #a32a19; }
+
+.segmented { display: flex; width: 100%; background: #ebe1c9; }
+.segmented button { flex: auto; padding-inline: 0.4rem; }

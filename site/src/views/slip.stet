@@ -1,0 +1,59 @@
+// The packing slip, which keeps the score and does the sums.
+import ../rules/assistance { Assistance }
+import ../rules/commentary
+import ../rules/grid { column_letter }
+import ../session
+import ../settings
+
+pub view Slip() {
+  <aside aria-label="Packing slip">
+    <Score/>
+    <p class="commentary" role="status">{commentary.describe(session.game, settings.help)}</p>
+    <Sums/>
+    <HelpChoice/>
+  </aside>
+}
+
+view Score() {
+  <div>
+    <h2>{session.order.title()}</h2>
+    <dl class="score">
+      <div><dt>"Tilts"</dt><dd>"{session.game.tilts.size}"</dd></div>
+      <div><dt>"Par"</dt><dd>"{session.parcel.par()}"</dd></div>
+    </dl>
+  </div>
+}
+
+view Sums() {
+  live grams = session.readings
+  live total = @grams.top_left + @grams.top_right + @grams.bottom_pair()
+
+  <dl class="sums">
+    <div class="for-column">
+      <dt>"Right pair"</dt>
+      <dd>"{@grams.top_right}+{@grams.bottom_right} = {@grams.right_pair()} g"</dd>
+      <dd class="answer">
+        "col {session.marked_cell.map(cell => column_letter(cell.column)) else "?"}"
+      </dd>
+    </div>
+    <div class="for-row">
+      <dt>"Bottom pair"</dt>
+      <dd>"{@grams.bottom_left}+{@grams.bottom_right} = {@grams.bottom_pair()} g"</dd>
+      <dd class="answer">"row {session.marked_cell.map(cell => "{cell.row + 1}") else "?"}"</dd>
+    </div>
+    <div><dt>"All four"</dt><dd>"{@total} g"</dd></div>
+  </dl>
+}
+
+view HelpChoice() {
+  <div role="group" aria-labelledby="help-choice">
+    <h3 id="help-choice">"Mark on the lid for me"</h3>
+    <div class="segmented">
+      for choice in Assistance.all {
+        <button aria-pressed={choice == settings.help} on.click={settings.set_help(choice)}>
+          {choice.title}
+        </button>
+      }
+    </div>
+  </div>
+}
