@@ -63,7 +63,7 @@ test "the slip counts every tilt, and says what stopped the battery" {
   expect said(tab) == "Thunk. It slid right to E2. That's the side of the box."
   tilt(tab, "left")
   expect said(tab) == "Thunk. It slid left to C2. There must be a partition on its left."
-  expect score(tab) == ["3", "5"]
+  expect score(tab) == ["3", "5", "–"]
 }
 
 test "with nothing marked, only the scales say where the battery is" {
@@ -77,4 +77,37 @@ test "with nothing marked, only the scales say where the battery is" {
   expect said(tab) == "You tilt it down. Rattle, rattle, thunk. What do the scales say?"
   tilt(tab, "left")
   expect said(tab) == "You tilt it left. Not a sound, and the needles stay put."
+}
+
+test "a finished try is rated, and its record outlasts starting over" {
+  tab = open_tab("/")
+  tilt(tab, "up right {shortest_route}")
+  expect tab.count(css(".celebration")) == 1 and tab.count(css(".outcome .earned")) == 2
+  expect tab.has_text(css(".verdict"), "Out in 7 tilts, but it can be done in 5.")
+  tab.click("Start over")
+  expect score(tab) == ["0", "5", "7"] and dials(tab) == "4 g, 11 g, 3 g, 6 g"
+  expect tab.count(css(".celebration")) == 0 and tab.is_disabled("Start over")
+  tilt(tab, shortest_route)
+  expect score(tab) == ["5", "5", "5"] and tab.count(css(".outcome .earned")) == 3
+  expect tab.is_visible("Out in 5 tilts. Nobody could do it in fewer.")
+}
+
+test "a game goes on after a reload, and two tabs share it" {
+  tab = open_tab("/")
+  tilt(tab, "left")
+  tab.reload()
+  other = open_tab("/")
+  tilt(other, "down")
+  wait(1s)
+  tilt(tab, "left")
+  wait(1s)
+  expect score(tab)[0] == "3" and dials(tab) == "8 g, 1 g, 14 g, 1 g"
+  expect dials(other) == dials(tab)
+}
+
+test "the game can still be played when nothing can be saved" {
+  tab = open_tab("/")
+  tab.set_storage_full(true)
+  tilt(tab, shortest_route)
+  expect score(tab) == ["5", "5", "5"]
 }

@@ -1,4 +1,6 @@
 // The parcel that's on the scales, and all that the player can do to it.
+import storage
+import ./rules/progress { Progress }
 import ./settings
 import ./rules/scales
 import ./rules/game { Game }
@@ -7,10 +9,12 @@ import ./rules/order { Order }
 import ./rules/packer
 
 pub var order = Order { size: :large, number: 1 }
-var tilts: List<Direction> = []
+
+live saved = storage.records<Progress>("parcels")
+pub live notes = @saved.all.get(@order.code()) else Progress {}
 
 pub live parcel = packer.pack(@order)
-pub live game = Game.replay(@parcel, @tilts)
+pub live game = Game.replay(@parcel, @notes.tilts)
 pub live readings = @game.readings()
 
 // Where the scales put the battery, unless the player would rather work that out.
@@ -25,8 +29,18 @@ pub var leaning: Direction? = none
 
 pub fn tilt(direction: Direction) {
   if @game.is_won() { return }
-  @tilts.push(direction)
+  change(it => _ = it.tilt(@parcel, direction))
   lean(direction)
+}
+
+pub fn start_over() { change(it => it.start_over()) }
+
+fn change(make_change: fn(edit Progress)) {
+  // Saving now would replace a game that's still being read.
+  if @saved.is_loading { return }
+  var changed = @notes
+  make_change(edit changed)
+  if changed != @notes { @saved.set(@order.code(), changed) }
 }
 
 action lean(direction: Direction) {

@@ -1,4 +1,5 @@
 // The squares of the carton's floor, and the lines between them, as seen from above.
+import json { Json }
 
 pub table Direction | dx: Int | dy: Int | arrow: Str {
   up                | 0       | -1      | "↑"
@@ -6,6 +7,8 @@ pub table Direction | dx: Int | dy: Int | arrow: Str {
   down              | 0       | 1       | "↓"
   left              | -1      | 0       | "←"
 }
+
+pub Direction is Json
 
 // Columns count from the left and rows from the top, starting at 0.
 pub data Cell { column: Int, row: Int }

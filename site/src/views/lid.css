@@ -2,6 +2,7 @@ svg {
   display: block;
   width: 100%;
   height: auto;
+  overflow: visible;
   border-radius: 3px 3px 0 0;
   background:
     repeating-linear-gradient(90deg, #0000 0 5px, #7a4a1608 5px 9px),

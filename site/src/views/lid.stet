@@ -1,4 +1,5 @@
 // The top of the carton, which is also the player's map.
+import ./celebration { Celebration }
 import ../rules/scales { far_share }
 import ../rules/grid { Cell, column_letter }
 import ../session
@@ -17,7 +18,9 @@ pub view Lid(plan: Plan) {
     <Tape plan={plan}/>
     <PrintedGrid plan={plan}/>
     <HandHole plan={plan}/>
-    if session.marked_cell is some(cell) and not session.game.is_won() {
+    if session.game.is_won() {
+      <Celebration plan={plan} hole={@hole}/>
+    } else if session.marked_cell is some(cell) {
       <Marker plan={plan} cell={cell}/>
     }
   </svg>

@@ -51,3 +51,5 @@ dl, dd, p { margin: 0; }
 
 .segmented { display: flex; width: 100%; background: #ebe1c9; }
 .segmented button { flex: auto; padding-inline: 0.4rem; }
+
+.tools { display: grid; grid-template-columns: 1fr 1fr; gap: 0.5rem; }

@@ -1,4 +1,6 @@
 // The packing slip, which keeps the score and does the sums.
+import icons { Icon }
+import ./outcome { Outcome }
 import ../rules/assistance { Assistance }
 import ../rules/commentary
 import ../rules/grid { column_letter }
@@ -9,8 +11,13 @@ pub view Slip() {
   <aside aria-label="Packing slip">
     <Score/>
     <p class="commentary" role="status">{commentary.describe(session.game, settings.help)}</p>
-    <Sums/>
-    <HelpChoice/>
+    if session.game.is_won() {
+      <Outcome/>
+    } else {
+      <Sums/>
+      <HelpChoice/>
+    }
+    <Tools/>
   </aside>
 }
 
@@ -20,6 +27,9 @@ view Score() {
     <dl class="score">
       <div><dt>"Tilts"</dt><dd>"{session.game.tilts.size}"</dd></div>
       <div><dt>"Par"</dt><dd>"{session.parcel.par()}"</dd></div>
+      <div>
+        <dt>"Your best"</dt><dd>{session.notes.best.map(best => "{best.tilts}") else "–"}</dd>
+      </div>
     </dl>
   </div>
 }
@@ -55,5 +65,13 @@ view HelpChoice() {
         </button>
       }
     </div>
+  </div>
+}
+
+view Tools() {
+  <div class="tools">
+    <button disabled={session.game.tilts.is_empty()} on.click={session.start_over()}>
+      <Icon name={icons.rotate_ccw}/>"Start over"
+    </button>
   </div>
 }

@@ -1,0 +1,37 @@
+// All that's remembered about one parcel. The layout isn't here, since its order brings that again.
+import json { Json }
+import ./game { Game, Move }
+import ./grid { Direction }
+import ./parcel { Parcel }
+
+// The best that the player has done on a parcel.
+pub data Record is Json { tilts: Size, par: Size }
+
+pub data Progress is Json { tilts: List<Direction> = [], best: Record? = none }
+
+pub fn Record.stars(self) -> Int {
+  if @tilts <= @par { 3 } else if @tilts <= 2 * @par { 2 } else { 1 }
+}
+
+// Returns none, and does nothing, if the battery is already out.
+pub fn Progress.tilt(edit self, parcel: Parcel, direction: Direction) -> Move? {
+  // A record is never lost or made worse.
+  claim if old @best is some(earlier) { @best is some(later) and later.tilts <= earlier.tilts }
+
+  var game = Game.replay(parcel, @tilts)
+  move = try game.tilt(direction)
+  @tilts = game.tilts
+  if game.is_won() {
+    @keep_if_best(Record { tilts: @tilts.size, par: parcel.par() })
+  }
+
+  move
+}
+
+fn Progress.keep_if_best(edit self, record: Record) {
+  if @best is some(best) and best.tilts <= record.tilts { return }
+  @best = record
+}
+
+// Puts the battery back where it was packed.
+pub fn Progress.start_over(edit self) { @tilts.clear() }

@@ -1,0 +1,23 @@
+import ./samples { small_parcel }
+
+fn play(edit progress: Progress, tilts: [Direction]) {
+  for direction in tilts { _ = progress.tilt(small_parcel(), direction) }
+}
+
+expect [5, 6, 10, 11].map(tilts => Record { tilts, par: 5 }.stars()) == [3, 2, 2, 1]
+
+test "the record is the fewest tilts of any finished try" {
+  var progress = Progress {}
+  play(edit progress, [:left, :up, :right])
+  expect progress.best is none
+  play(edit progress, [:down, :down])
+  expect progress.best == Record { tilts: 4, par: 3 }
+
+  progress.start_over()
+  play(edit progress, [:left, :left, :up, :right, :down])
+  expect progress.best?.tilts == 4
+
+  progress.start_over()
+  play(edit progress, [:up, :right, :down])
+  expect progress.best?.tilts == 3
+}
