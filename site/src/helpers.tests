@@ -12,7 +12,7 @@
 //       +---+---+---+---+---+
 //
 // In the picture of its lid, the grid starts at 48, 48 and each cell is 120 wide.
-import test_tabs { BrowserTab, css }
+import test_tabs { BrowserTab, css, wait }
 
 pub const shortest_route = "left down left down right"
 
@@ -25,3 +25,13 @@ pub fn dials(tab: BrowserTab) -> Text { tab.texts(css(".scale .grams")).join(", 
 
 pub fn score(tab: BrowserTab) -> List<Text> { tab.texts(css(".score dd")) }
 pub fn said(tab: BrowserTab) -> Text { tab.texts(css(".commentary")).join("") }
+
+// Waits for the carton to settle, and clicks a point in the picture of its lid.
+pub fn click_lid(tab: BrowserTab, x: F64, y: F64) {
+  wait(1s)
+  tab.point_at(css("#pencil"), x, y)
+  tab.pointer_down()
+  tab.pointer_up()
+}
+
+pub fn pencil_marks(tab: BrowserTab) -> Text? { tab.attribute(css("#pencil"), "aria-label") }

@@ -1,10 +1,11 @@
 // The parcel that's on the scales, and all that the player can do to it.
 import storage
+import ./rules/stroke { Stroke }
 import ./rules/progress { Progress }
 import ./settings
 import ./rules/scales
 import ./rules/game { Game }
-import ./rules/grid { Direction }
+import ./rules/grid { Cell, Direction }
 import ./rules/order { Order }
 import ./rules/packer
 
@@ -24,6 +25,9 @@ pub live marked_cell = if settings.help.marks_battery {
   none
 }
 
+// A cell that the player has ringed in pencil, to keep their place.
+pub var ringed: Cell? = none
+
 // The way that the carton is tipped just now. This is only for show.
 pub var leaning: Direction? = none
 
@@ -34,6 +38,14 @@ pub fn tilt(direction: Direction) {
 }
 
 pub fn start_over() { change(it => it.start_over()) }
+
+pub fn draw(line: Stroke) {
+  if line.tapped_cell(@parcel.carton.grid) is some(cell) {
+    @ringed = if @ringed == cell { none } else { cell }
+  } else {
+    change(it => it.pencil(line.edges(@parcel.carton.grid)))
+  }
+}
 
 fn change(make_change: fn(edit Progress)) {
   // Saving now would replace a game that's still being read.

@@ -14,10 +14,11 @@ pub Direction is Json
 pub data Cell { column: Int, row: Int }
 
 pub type Orientation = horizontal | vertical
+pub Orientation is Json
 
 // One side of a cell. It starts at the top left corner of the cell at `column` and `row`, and runs
 // right or down from there. Two neighbors therefore have one name for the side that they share.
-pub data Edge { column: Int, row: Int, orientation: Orientation }
+pub data Edge is Json { column: Int, row: Int, orientation: Orientation }
 
 // The scales show whole grams of a 24 g battery, so they can tell at most 24 places apart.
 pub type Span = Int where 1 <= it <= 24
@@ -41,6 +42,14 @@ pub fn column_letter(column: Int) -> Text { "{Char(u8(column) + 'A')}" }
 
 // A cell is named as on a street map, so the top left one is A1.
 pub fn Cell.name(self) -> Text { "{column_letter(@column)}{@row + 1}" }
+
+pub fn Edge.name(self) -> Text {
+  cell = Cell { column: @column, row: @row }
+  match @orientation {
+    :horizontal => "above {cell.name()}"
+    :vertical => "left of {cell.name()}"
+  }
+}
 
 pub fn Grid.has(self, cell: Cell) -> Bool { 0 <= cell.column < @columns and 0 <= cell.row < @rows }
 

@@ -1,13 +1,17 @@
 // All that's remembered about one parcel. The layout isn't here, since its order brings that again.
 import json { Json }
 import ./game { Game, Move }
-import ./grid { Direction }
+import ./grid { Direction, Edge }
 import ./parcel { Parcel }
 
 // The best that the player has done on a parcel.
 pub data Record is Json { tilts: Size, par: Size }
 
-pub data Progress is Json { tilts: List<Direction> = [], best: Record? = none }
+pub data Progress is Json {
+  tilts: List<Direction> = [],
+  best: Record? = none,
+  penciled: Set<Edge> = Set(),
+}
 
 pub fn Record.stars(self) -> Int {
   if @tilts <= @par { 3 } else if @tilts <= 2 * @par { 2 } else { 1 }
@@ -35,3 +39,11 @@ fn Progress.keep_if_best(edit self, record: Record) {
 
 // Puts the battery back where it was packed.
 pub fn Progress.start_over(edit self) { @tilts.clear() }
+
+// Pencils in these walls, or rubs them out if they're all there already.
+pub fn Progress.pencil(edit self, edges: [Edge]) {
+  is_erasing = edges.all(edge => @penciled.has(edge))
+  for edge in edges {
+    if is_erasing { @penciled.swap_remove(edge) } else { @penciled.add(edge) }
+  }
+}

@@ -27,9 +27,27 @@ pub fn Plan.center(self, cell: Cell) -> Point {
   Point { x: corner.x + @cell_size() / 2.0, y: corner.y + @cell_size() / 2.0 }
 }
 
+pub fn Plan.ends(self, edge: Edge) -> (Point, Point) {
+  next = edge.continuation()
+  (@corner(edge.column, edge.row), @corner(next.column, next.row))
+}
+
+// The SVG path along an edge.
+pub fn Plan.line(self, edge: Edge) -> Text {
+  (start, end) = @ends(edge)
+  "M{start.pair()}L{end.pair()}"
+}
+
 // The SVG transform that puts a drawing in the middle of a cell.
 pub fn Plan.place_in(self, cell: Cell) -> Text {
   "translate({@center(cell).pair()}) scale({@zoom()})"
 }
 
 pub fn Point.pair(self) -> Text { "{@x.to_fixed(0)} {@y.to_fixed(0)}" }
+
+pub fn Point.halfway_to(self, other: Point) -> Point {
+  Point { x: (@x + other.x) / 2.0, y: (@y + other.y) / 2.0 }
+}
+
+// Moves the point diagonally, which takes it off a grid line of either orientation.
+pub fn Point.nudged(self, amount: F64) -> Point { Point { x: @x + amount, y: @y + amount } }

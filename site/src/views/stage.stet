@@ -1,5 +1,6 @@
 // The carton on the floor, with a button to tip it each way.
 import icons { Icon }
+import ./pencil { Pencil }
 import ./dials { Dials }
 import ../rules/grid { Direction }
 import ../session
@@ -15,6 +16,7 @@ pub view Stage() {
         <Dials readings={session.readings}/>
         <div class="carton" key={session.order.code()} data-leaning={session.leaning?.name}>
           <Lid plan={@layout}/>
+          <Pencil plan={@layout}/>
           <Front/>
         </div>
       </div>

@@ -1,0 +1,20 @@
+svg {
+  position: absolute;
+  inset: 0;
+  width: 100%;
+  height: 100%;
+  cursor: url(/pencil.svg) 2 22, crosshair;
+  touch-action: pinch-zoom;
+  user-select: none;
+  -webkit-tap-highlight-color: transparent;
+}
+
+path { fill: none; stroke: var(--graphite); stroke-linecap: round; stroke-linejoin: round; pointer-events: none; }
+
+.penciled { stroke-width: 5.5; stroke-dasharray: 1; opacity: 0.9; animation: sketch 260ms ease-out; }
+.pending { stroke: #fffaeb; stroke-width: 12; opacity: 0.55; }
+.ring { stroke-width: 3.5; }
+
+@keyframes sketch {
+  from { stroke-dashoffset: 1; }
+}

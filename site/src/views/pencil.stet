@@ -1,0 +1,87 @@
+// The player's own marks, on a clear sheet that lies over the lid and hears the pointer.
+import ../rules/grid { Edge }
+import ../rules/stroke { Spot, Stroke }
+import ../session
+import ./plan { Plan, rim }
+
+pub view Pencil(plan: Plan) {
+  // While no pointer is pressed, the stroke is the tap that a hovering mouse would make.
+  var pending: Stroke? = none
+  var pressed_pointer: Int? = none
+
+  fn press(event: PointerEvent) {
+    if event.button != 0 or @pressed_pointer is not none { return }
+    @pressed_pointer = event.id
+    @pending = tap_at(plan, event)
+  }
+
+  fn move(event: PointerEvent) {
+    if @pressed_pointer is none {
+      @pending = tap_at(plan, event)
+    } else if @pressed_pointer == event.id and @pending is some(begun) {
+      @pending = Stroke { ..tap_at(plan, event), from: begun.from }
+    }
+  }
+
+  fn release(event: PointerEvent) {
+    if @pressed_pointer != event.id { return }
+    if @pending is some(finished) { session.draw(finished) }
+    lift()
+  }
+
+  fn lift() {
+    @pending = none
+    @pressed_pointer = none
+  }
+
+  <svg
+    id="pencil"
+    viewBox="0 0 {plan.width()} {plan.height()}"
+    role="img"
+    aria-label={summary(session.notes.penciled)}
+    on.pointerdown={press(event)}
+    on.pointermove={move(event)}
+    on.pointerup={release(event)}
+    on.pointercancel={lift()}
+    on.pointerleave={if @pressed_pointer is none { lift() }}
+  >
+    for edge in session.notes.penciled key edge.name() {
+      <path class="penciled" d={hand_drawn(plan, edge)} pathLength="1"/>
+    }
+    if @pending is some(pending) {
+      for edge in pending.edges(plan.grid) key edge.name() {
+        <path class="pending" d={plan.line(edge)}/>
+      }
+    }
+    if session.ringed is some(cell) {
+      <path
+        class="ring"
+        transform={plan.place_in(cell)}
+        d="M8 -27C-38 -34 -38 28 0 28S38 -24 -8 -31"
+      />
+    }
+  </svg>
+}
+
+fn tap_at(plan: Plan, event: PointerEvent) -> Stroke {
+  spot = Spot {
+    x: (event.x / event.width * plan.width() - rim) / plan.cell_size(),
+    y: (event.y / event.height * plan.height() - rim) / plan.cell_size(),
+  }
+
+  Stroke { from: spot, to: spot }
+}
+
+// Goes along the edge and back, bowing by an amount that's always the same for that edge.
+fn hand_drawn(plan: Plan, edge: Edge) -> Text {
+  (start, end) = plan.ends(edge)
+  bow = F64((edge.column * 3 + edge.row * 5) % 7)
+  there = start.halfway_to(end).nudged(bow)
+  back = start.halfway_to(end).nudged(bow - 7.0)
+  "M{start.pair()}Q{there.pair()} {end.pair()}Q{back.pair()} {start.nudged(1.0).pair()}"
+}
+
+fn summary(edges: Set<Edge>) -> Text {
+  if edges.is_empty() { return "No pencil marks" }
+  "Pencil marks: {edges.map(edge => edge.name()).join(", ")}"
+}
