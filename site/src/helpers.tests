@@ -35,3 +35,11 @@ pub fn click_lid(tab: BrowserTab, x: F64, y: F64) {
 }
 
 pub fn pencil_marks(tab: BrowserTab) -> Text? { tab.attribute(css("#pencil"), "aria-label") }
+
+// The shapes of the paths that have this class, which have to be siblings.
+pub fn paths(tab: BrowserTab, class: Str) -> List<Text> {
+  List.filled_by(
+    tab.count(css(class)),
+    index => tab.attribute(css(":nth-child({index + 1} of {class})"), "d") else "",
+  )
+}

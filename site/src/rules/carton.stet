@@ -40,7 +40,7 @@ spec fn is_downhill(from: Cell, to: Cell, direction: Direction) -> Bool {
 }
 
 // Whether the edge lies across the straight line between two cells.
-spec fn separates(edge: Edge, a: Cell, b: Cell) -> Bool {
+pub spec fn separates(edge: Edge, a: Cell, b: Cell) -> Bool {
   match edge.orientation {
     :vertical => edge.row == a.row and (a.column < edge.column) != (b.column < edge.column)
     :horizontal => edge.column == a.column and (a.row < edge.row) != (b.row < edge.row)

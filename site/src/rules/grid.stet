@@ -43,8 +43,14 @@ pub fn column_letter(column: Int) -> Text { "{Char(u8(column) + 'A')}" }
 // A cell is named as on a street map, so the top left one is A1.
 pub fn Cell.name(self) -> Text { "{column_letter(@column)}{@row + 1}" }
 
+// The cells on either side of an edge, in reading order.
+pub fn Edge.cells(self) -> (Cell, Cell) {
+  after = Cell { column: @column, row: @row }
+  (after.neighbor(if @orientation == :horizontal { :up } else { :left }), after)
+}
+
 pub fn Edge.name(self) -> Text {
-  cell = Cell { column: @column, row: @row }
+  (_, cell) = @cells()
   match @orientation {
     :horizontal => "above {cell.name()}"
     :vertical => "left of {cell.name()}"

@@ -1,5 +1,6 @@
 // All that's remembered about one parcel. The layout isn't here, since its order brings that again.
 import json { Json }
+import ./findings { Findings }
 import ./game { Game, Move }
 import ./grid { Direction, Edge }
 import ./parcel { Parcel }
@@ -11,6 +12,7 @@ pub data Progress is Json {
   tilts: List<Direction> = [],
   best: Record? = none,
   penciled: Set<Edge> = Set(),
+  findings: Findings = Findings {},
 }
 
 pub fn Record.stars(self) -> Int {
@@ -22,9 +24,13 @@ pub fn Progress.tilt(edit self, parcel: Parcel, direction: Direction) -> Move? {
   // A record is never lost or made worse.
   claim if old @best is some(earlier) { @best is some(later) and later.tilts <= earlier.tilts }
 
+  // The page never marks a wall that isn't there, or a track through one that is.
+  claim if (old @findings).are_true_of(parcel.carton) { @findings.are_true_of(parcel.carton) }
+
   var game = Game.replay(parcel, @tilts)
   move = try game.tilt(direction)
   @tilts = game.tilts
+  @findings.learn(parcel.carton.grid, move)
   if game.is_won() {
     @keep_if_best(Record { tilts: @tilts.size, par: parcel.par() })
   }

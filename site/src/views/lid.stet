@@ -1,4 +1,6 @@
 // The top of the carton, which is also the player's map.
+import ./tracks { Tracks }
+import ../settings
 import ./celebration { Celebration }
 import ../rules/scales { far_share }
 import ../rules/grid { Cell, column_letter }
@@ -17,6 +19,7 @@ pub view Lid(plan: Plan) {
   >
     <Tape plan={plan}/>
     <PrintedGrid plan={plan}/>
+    if settings.help.marks_battery { <Tracks plan={plan}/> }
     <HandHole plan={plan}/>
     if session.game.is_won() {
       <Celebration plan={plan} hole={@hole}/>

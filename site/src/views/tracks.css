@@ -1,0 +1,12 @@
+path { fill: none; stroke: #0f5f5b; stroke-linecap: round; }
+
+.track { stroke: #fff6df; stroke-width: 5; stroke-dasharray: 0 10; }
+.bumped { stroke-width: 8; }
+.track, .bumped { animation: appear 200ms 300ms backwards; }
+
+.start path { stroke-width: 3.5; }
+.start text { fill: #0f5f5b; font-size: 11px; font-weight: 700; text-anchor: middle; }
+
+@keyframes appear {
+  from { opacity: 0; }
+}
