@@ -1,3 +1,4 @@
+import widgets/dialog
 import ./views/slip { Slip }
 import ./session
 import ./views/stage { Stage }
@@ -6,5 +7,6 @@ view Page() {
   <div class="page light">
     <header><h1>"One battery, enormous box"</h1></header>
     <main><Stage/><Slip/></main>
+    <dialog.ConfirmDialog/>
   </div>
 }

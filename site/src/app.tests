@@ -89,7 +89,7 @@ test "a finished try is rated, and its record outlasts starting over" {
   expect tab.count(css(".celebration")) == 0 and tab.is_disabled("Start over")
   tilt(tab, shortest_route)
   expect score(tab) == ["5", "5", "5"] and tab.count(css(".outcome .earned")) == 3
-  expect tab.is_visible("Out in 5 tilts. Nobody could do it in fewer.")
+  expect tab.is_visible("You did it in 5 tilts. Nobody could do it in fewer.")
 }
 
 test "a game goes on after a reload, and two tabs share it" {

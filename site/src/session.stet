@@ -1,5 +1,6 @@
 // The parcel that's on the scales, and all that the player can do to it.
 import storage
+import widgets/dialog
 import ./rules/stroke { Stroke }
 import ./rules/progress { Progress }
 import ./settings
@@ -39,7 +40,21 @@ pub fn tilt(direction: Direction) {
 
 pub fn start_over() { change(it => it.start_over()) }
 
+pub action ask_to_cut_open() {
+  skip if running
+
+  asked_about = @order
+  is_sure = await dialog.confirm(
+    "Cut the box open?",
+    detail: "You'll see the partitions and the shortest route, but you can't set a record on this parcel afterward.",
+    accept: "Cut the tape",
+    decline: "Keep it sealed",
+  )
+  if is_sure and @order == asked_about { change(it => it.is_open = true) }
+}
+
 pub fn draw(line: Stroke) {
+  if @notes.is_open { return }
   if line.tapped_cell(@parcel.carton.grid) is some(cell) {
     @ringed = if @ringed == cell { none } else { cell }
   } else {

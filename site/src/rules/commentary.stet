@@ -3,9 +3,13 @@ import ./assistance { Assistance }
 import ./game { Game, Move }
 import ./grid { Direction }
 
-pub fn describe(game: Game, help: Assistance) -> Text {
+pub fn describe(game: Game, help: Assistance, is_open: Bool) -> Text {
   if game.is_won() {
     return "Got it! The battery stopped right under the hand hole."
+  }
+
+  if is_open {
+    return "The box is open, so tilt it as you like. The yellow arrows show a shortest route."
   }
 
   move = game.last_move else return opening(game, help)

@@ -49,3 +49,8 @@ pub fn Game.readings(self) -> Readings {
 pub fn Move.length(self) -> Int {
   (@to.column - @from.column).abs() + (@to.row - @from.row).abs()
 }
+
+pub fn shortest_moves(parcel: Parcel) -> List<Move> {
+  var game = Game(parcel)
+  parcel.shortest_route(parcel.start).filter_map(direction => game.tilt(direction))
+}

@@ -13,6 +13,7 @@ pub data Progress is Json {
   best: Record? = none,
   penciled: Set<Edge> = Set(),
   findings: Findings = Findings {},
+  is_open: Bool = false,
 }
 
 pub fn Record.stars(self) -> Int {
@@ -24,6 +25,9 @@ pub fn Progress.tilt(edit self, parcel: Parcel, direction: Direction) -> Move? {
   // A record is never lost or made worse.
   claim if old @best is some(earlier) { @best is some(later) and later.tilts <= earlier.tilts }
 
+  // Only a sealed box can set one.
+  claim if old @is_open { @best == old @best }
+
   // The page never marks a wall that isn't there, or a track through one that is.
   claim if (old @findings).are_true_of(parcel.carton) { @findings.are_true_of(parcel.carton) }
 
@@ -31,7 +35,7 @@ pub fn Progress.tilt(edit self, parcel: Parcel, direction: Direction) -> Move? {
   move = try game.tilt(direction)
   @tilts = game.tilts
   @findings.learn(parcel.carton.grid, move)
-  if game.is_won() {
+  if game.is_won() and not @is_open {
     @keep_if_best(Record { tilts: @tilts.size, par: parcel.par() })
   }
 
@@ -41,6 +45,9 @@ pub fn Progress.tilt(edit self, parcel: Parcel, direction: Direction) -> Move? {
 fn Progress.keep_if_best(edit self, record: Record) {
   if @best is some(best) and best.tilts <= record.tilts { return }
   @best = record
+
+  // At par there's nothing left to beat, so the player gets to see inside.
+  if record.tilts == record.par { @is_open = true }
 }
 
 // Puts the battery back where it was packed.

@@ -1,4 +1,5 @@
 // The top of the carton, which is also the player's map.
+import ./inside { Flaps, Inside }
 import ./tracks { Tracks }
 import ../settings
 import ./celebration { Celebration }
@@ -18,11 +19,15 @@ pub view Lid(plan: Plan) {
     aria-label="The lid, {plan.grid.columns} cells by {plan.grid.rows}, with the hand hole at {@hole.name()}"
   >
     <Tape plan={plan}/>
+    if session.notes.is_open { <Inside plan={plan} packed={session.parcel}/> }
     <PrintedGrid plan={plan}/>
-    if settings.help.marks_battery { <Tracks plan={plan}/> }
+    if settings.help.marks_battery and not session.notes.is_open { <Tracks plan={plan}/> }
     <HandHole plan={plan}/>
+    if session.notes.is_open { <Flaps plan={plan}/> }
     if session.game.is_won() {
       <Celebration plan={plan} hole={@hole}/>
+    } else if session.notes.is_open {
+      <RealBattery plan={plan}/>
     } else if session.marked_cell is some(cell) {
       <Marker plan={plan} cell={cell}/>
     }
@@ -70,11 +75,13 @@ view HandHole(plan: Plan) {
     <rect class="darkness" x="-40" y="-23" width="80" height="47" rx="24"/>
     <text y="38">"HAND HOLE"</text>
   </g>
-  <g clip-path="url(#through-hole)">
-    <Sliding plan={plan} cell={session.game.battery} move={session.game.last_move}>
-      <Battery/>
-    </Sliding>
-  </g>
+  <g clip-path="url(#through-hole)"><RealBattery plan={plan}/></g>
+}
+
+view RealBattery(plan: Plan) {
+  <Sliding plan={plan} cell={session.game.battery} move={session.game.last_move}>
+    <Battery/>
+  </Sliding>
 }
 
 // Rings the two readings on the rim, and outlines the battery where their column and row cross.

@@ -1,4 +1,4 @@
-// What the slip shows once the battery is out.
+// What the slip shows once the battery is out, or the box is open.
 import icons { Icon }
 import ../rules/progress { Record }
 import ../session
@@ -7,16 +7,45 @@ pub view Outcome() {
   live record = Record { tilts: session.game.tilts.size, par: session.parcel.par() }
 
   <div class="outcome">
-    <Stars count={@record.stars()}/>
-    <p class="verdict">{verdict(@record)}</p>
+    if not session.notes.is_open {
+      <Stars count={@record.stars()}/>
+      <p class="verdict">
+        "Out in {@record.tilts} tilts, but it can be done in {@record.par}. "
+        "Start over, and your map stays."
+      </p>
+    } else {
+      if session.notes.best is some(best) {
+        <Stars count={best.stars()}/>
+        <p class="verdict">{final_verdict(best)}</p>
+      }
+      <Solution/>
+    }
   </div>
 }
 
-fn verdict(record: Record) -> Text {
-  if record.tilts == record.par {
-    "Out in {record.tilts} tilts. Nobody could do it in fewer."
+view Solution() {
+  live partitions = session.parcel.carton.partitions
+  live found = session.notes.penciled.count(edge => @partitions.has(edge))
+  live imagined = session.notes.penciled.size - @found
+
+  <ol class="route" aria-label="A shortest route">
+    for index, direction in session.parcel.shortest_route(session.parcel.start) key index {
+      <li>{direction.arrow}</li>
+    }
+  </ol>
+  if not session.notes.penciled.is_empty() {
+    <p>
+      "You penciled {@found} of the {@partitions.size} partitions"
+      if @imagined > 0 { ", and imagined {@imagined} more." } else { "." }
+    </p>
+  }
+}
+
+fn final_verdict(best: Record) -> Text {
+  if best.tilts == best.par {
+    "You did it in {best.tilts} tilts. Nobody could do it in fewer."
   } else {
-    "Out in {record.tilts} tilts, but it can be done in {record.par}. Start over, and your map stays."
+    "Your best with the lid on was {best.tilts} tilts."
   }
 }
 

@@ -9,9 +9,13 @@ svg {
   -webkit-tap-highlight-color: transparent;
 }
 
+.put-away { cursor: default; touch-action: auto; }
+.put-away :is(.pending, .ring) { display: none; }
+
 path { fill: none; stroke: var(--graphite); stroke-linecap: round; stroke-linejoin: round; pointer-events: none; }
 
 .penciled { stroke-width: 5.5; stroke-dasharray: 1; opacity: 0.9; animation: sketch 260ms ease-out; }
+.wrong { stroke: #ff8a75; stroke-width: 3.5; }
 .pending { stroke: #fffaeb; stroke-width: 12; opacity: 0.55; }
 .ring { stroke-width: 3.5; }
 

@@ -36,6 +36,7 @@ pub view Pencil(plan: Plan) {
 
   <svg
     id="pencil"
+    class.put-away={session.notes.is_open}
     viewBox="0 0 {plan.width()} {plan.height()}"
     role="img"
     aria-label={summary(session.notes.penciled)}
@@ -46,7 +47,8 @@ pub view Pencil(plan: Plan) {
     on.pointerleave={if @pressed_pointer is none { lift() }}
   >
     for edge in session.notes.penciled key edge.name() {
-      <path class="penciled" d={hand_drawn(plan, edge)} pathLength="1"/>
+      is_wrong = session.notes.is_open and not session.parcel.carton.partitions.has(edge)
+      <path class="penciled" class.wrong={is_wrong} d={hand_drawn(plan, edge)} pathLength="1"/>
     }
     if @pending is some(pending) {
       for edge in pending.edges(plan.grid) key edge.name() {

@@ -10,8 +10,10 @@ import ../settings
 pub view Slip() {
   <aside aria-label="Packing slip">
     <Score/>
-    <p class="commentary" role="status">{commentary.describe(session.game, settings.help)}</p>
-    if session.game.is_won() {
+    <p class="commentary" role="status">
+      {commentary.describe(session.game, settings.help, session.notes.is_open)}
+    </p>
+    if session.game.is_won() or session.notes.is_open {
       <Outcome/>
     } else {
       <Sums/>
@@ -72,6 +74,9 @@ view Tools() {
   <div class="tools">
     <button disabled={session.game.tilts.is_empty()} on.click={session.start_over()}>
       <Icon name={icons.rotate_ccw}/>"Start over"
+    </button>
+    <button disabled={session.notes.is_open} on.click={session.ask_to_cut_open()}>
+      <Icon name={icons.scissors}/>"Cut it open"
     </button>
   </div>
 }

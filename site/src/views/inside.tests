@@ -1,0 +1,53 @@
+import test_tabs { BrowserTab, css, open_tab }
+import ../helpers { click_lid, paths, said, score, shortest_route, tilt }
+
+with test_tabs
+
+fn cut_open(tab: BrowserTab) {
+  tab.click("Cut it open")
+  tab.click("Cut the tape")
+}
+
+test "nothing of the inside is drawn until the tape is cut" {
+  tab = open_tab("/")
+  tilt(tab, "up {shortest_route}")
+  tab.click("Cut it open")
+  tab.click("Keep it sealed")
+  expect tab.count(css(".partition, .leg, .route")) == 0
+
+  cut_open(tab)
+  expect paths(tab, ".partition").sorted() == [
+    "M168 288L288 288", "M288 168L288 288", "M288 408L408 408", "M288 48L288 168",
+    "M408 168L528 168", "M408 408L408 528", "M528 408L528 528",
+  ]
+  expect tab.texts(css(".route li")) == ["←", "↓", "←", "↓", "→"]
+  expect tab.attribute(css(".leg", text: "1"), "transform")
+    == "translate(468 228) scale(1.2) rotate(180)"
+  expect tab.attribute(css(".leg", text: "4"), "transform")
+    == "translate(108 348) scale(1.2) rotate(90)"
+}
+
+test "opening the box marks the map, and puts the pencil away" {
+  tab = open_tab("/")
+  for x in [168.0, 288.0, 408.0] { click_lid(tab, x, 230.0) }
+  cut_open(tab)
+  click_lid(tab, 288.0, 100.0)
+  expect tab.is_visible("You penciled 1 of the 7 partitions, and imagined 2 more.")
+  expect tab.count(css(".penciled.wrong")) == 2
+}
+
+test "an open box can be tilted, but sets no record" {
+  tab = open_tab("/")
+  cut_open(tab)
+  tab.reload()
+  expect said(tab).starts_with("The box is open")
+  tilt(tab, shortest_route)
+  expect score(tab) == ["5", "5", "–"] and tab.count(css(".stars")) == 0
+  expect tab.is_disabled("Cut it open")
+}
+
+test "making par opens the box" {
+  tab = open_tab("/")
+  tilt(tab, shortest_route)
+  expect tab.count(css(".partition")) == 7 and tab.count(css(".earned")) == 3
+}
