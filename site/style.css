@@ -29,6 +29,8 @@ body {
   background: none;
 }
 
+.alert { margin-bottom: 1rem; background: var(--paper); }
+
 main {
   display: grid;
   grid-template-columns: minmax(0, 1fr) 21rem;

@@ -1,12 +1,19 @@
 import widgets/dialog
+import widgets/tooltips
+import ./depot
+import ./views/masthead { Masthead }
 import ./views/slip { Slip }
 import ./session
 import ./views/stage { Stage }
 
 view Page() {
   <div class="page light">
-    <header><h1>"One battery, enormous box"</h1></header>
+    <Masthead/>
+    if depot.is_link_broken {
+      <p class="alert warning">"The parcel in that link got lost in the mail. Here's another."</p>
+    }
     <main><Stage/><Slip/></main>
     <dialog.ConfirmDialog/>
+    <tooltips.Tooltips/>
   </div>
 }

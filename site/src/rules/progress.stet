@@ -60,3 +60,5 @@ pub fn Progress.pencil(edit self, edges: [Edge]) {
     if is_erasing { @penciled.swap_remove(edge) } else { @penciled.add(edge) }
   }
 }
+
+pub fn Progress.is_finished(self) -> Bool { @is_open or @best is not none }

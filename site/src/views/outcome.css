@@ -9,3 +9,6 @@ p { margin: 0; text-wrap: balance; }
 .stars :global(svg) { display: block; width: 1em; height: 1em; stroke-width: 1.5; }
 .earned { color: #9c6b06; }
 .earned :global(svg) { fill: var(--yellow); }
+
+.what-next { display: flex; gap: 0.5rem; margin-block: 0.4rem -0.35rem; }
+.what-next a { flex: 1; }

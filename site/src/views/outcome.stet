@@ -1,5 +1,6 @@
 // What the slip shows once the battery is out, or the box is open.
 import icons { Icon }
+import ../depot
 import ../rules/progress { Record }
 import ../session
 
@@ -19,6 +20,18 @@ pub view Outcome() {
         <p class="verdict">{final_verdict(best)}</p>
       }
       <Solution/>
+    }
+    <WhatNext/>
+  </div>
+}
+
+view WhatNext() {
+  <div class="what-next">
+    <a class="button primary" href={depot.link(depot.first_unfinished(depot.current.size))}>
+      "Next parcel"
+    </a>
+    if depot.current.size.bigger() is some(size) {
+      <a class="button" href={depot.link(depot.first_unfinished(size))}>"Bigger box"</a>
     }
   </div>
 }

@@ -1,5 +1,6 @@
 // The packing slip, which keeps the score and does the sums.
 import icons { Icon }
+import ../depot
 import ./outcome { Outcome }
 import ../rules/assistance { Assistance }
 import ../rules/commentary
@@ -25,7 +26,7 @@ pub view Slip() {
 
 view Score() {
   <div>
-    <h2>{session.order.title()}</h2>
+    <h2>{depot.current.title()}</h2>
     <dl class="score">
       <div><dt>"Tilts"</dt><dd>"{session.game.tilts.size}"</dd></div>
       <div><dt>"Par"</dt><dd>"{session.parcel.par()}"</dd></div>

@@ -1,5 +1,6 @@
 // The carton on the floor, with a button to tip it each way.
 import icons { Icon }
+import ../depot
 import ./pencil { Pencil }
 import ./dials { Dials }
 import ../rules/grid { Direction }
@@ -14,7 +15,7 @@ pub view Stage() {
     <div class="floor" style.--aspect={@layout.width() / @layout.height()}>
       <div class="rig">
         <Dials readings={session.readings}/>
-        <div class="carton" key={session.order.code()} data-leaning={session.leaning?.name}>
+        <div class="carton" key={depot.current.code()} data-leaning={session.leaning?.name}>
           <Lid plan={@layout}/>
           <Pencil plan={@layout}/>
           <Front/>
@@ -43,6 +44,6 @@ view Front() {
       <Icon name={icons.wine}/>
     </span>
     <span class="caution">"Do not tilt"</span>
-    <span class="sticker"><b>{session.order.title()}</b>"Contents: 1 × AA"</span>
+    <span class="sticker"><b>{depot.current.title()}</b>"Contents: 1 × AA"</span>
   </div>
 }

@@ -1,0 +1,38 @@
+// Which parcel is on the scales, and what's saved about each one.
+import router
+import storage
+import ./rules/order { BoxSize, Order }
+import ./rules/progress { Progress }
+
+const first_order = Order { size: :large, number: 1 }
+
+live saved = storage.records<Progress>("parcels")
+live last_played = storage.slot("last-played", "")
+
+// This is read only once, so that play in another tab doesn't swap the parcel in this one.
+var resumed = Order.from_code(@last_played.value) else first_order
+
+live linked = Order.from_code(router.query("parcel") else @resumed.code())
+
+pub live is_link_broken = @linked is none
+pub live current = @linked else @resumed
+
+pub fn link(to: Order) -> Href { "?parcel={to.code()}" }
+
+pub fn progress_on(wanted: Order) -> Progress { @saved.all.get(wanted.code()) else Progress {} }
+
+pub fn first_unfinished(size: BoxSize) -> Order {
+  var next = Order { size, number: 1 }
+  while progress_on(next).is_finished() { next.number += 1 }
+  next
+}
+
+pub fn change(make_change: fn(edit Progress)) {
+  // Saving now would replace a game that's still being read.
+  if @saved.is_loading { return }
+  var changed = progress_on(@current)
+  make_change(edit changed)
+  if changed == progress_on(@current) { return }
+  @saved.set(@current.code(), changed)
+  @last_played.set(@current.code())
+}

@@ -1,0 +1,53 @@
+import test_tabs { BrowserTab, css, open_tab, wait }
+import ./helpers { click_lid, score, shortest_route, tilt }
+
+with test_tabs
+
+fn title(tab: BrowserTab) -> Text { tab.texts(css("aside h2")).join("") }
+
+test "each parcel keeps its own game and marks" {
+  tab = open_tab("/")
+  tilt(tab, "left")
+  click_lid(tab, 288.0, 230.0)
+  click_lid(tab, 108.0, 108.0)
+  tab.click("Absurd")
+  expect title(tab) == "Absurd No. 1" and tab.address() == "/?parcel=absurd-1"
+  expect tab.texts(css(".coordinate")).join("") == "ABCDEFGHIJKL12345678"
+  expect score(tab)[0] == "0" and tab.count(css(".penciled, .ring")) == 0
+  tab.back()
+  expect score(tab)[0] == "1" and tab.count(css(".penciled")) == 1
+}
+
+test "the page opens at the parcel that was last played" {
+  first = open_tab("/")
+  tilt(open_tab("/?parcel=huge-7"), "up")
+  wait(1s)
+  expect title(open_tab("/")) == "Huge No. 7"
+  expect title(first) == "Large No. 1"
+}
+
+test "a finished parcel leads on to another, or to a bigger one" {
+  tab = open_tab("/")
+  tilt(tab, "up {shortest_route}")
+  tab.click("Next parcel")
+  expect title(tab) == "Large No. 2"
+  tab.back()
+  tab.click("Bigger box")
+  expect title(tab) == "Huge No. 1"
+}
+
+test "a broken link says so, and brings another parcel" {
+  tab = open_tab("/?parcel=tiny-0")
+  expect tab.count(css(".alert")) == 1 and title(tab) == "Large No. 1"
+  tab.click("Huge")
+  expect tab.count(css(".alert")) == 0
+}
+
+test "today's parcel changes overnight, without a reload" {
+  tab = open_tab("/")
+  tab.click("Today's parcel")
+  yesterday = title(tab)
+  wait(24h)
+  tab.click("Today's parcel")
+  expect title(tab) != yesterday and title(tab).starts_with("Enormous")
+}
