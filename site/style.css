@@ -29,6 +29,9 @@ body {
   background: none;
 }
 
+dialog { background: var(--paper); }
+dialog h2 { font: 700 1.45rem / 1.1 var(--font-heading); letter-spacing: 0.02em; text-transform: uppercase; }
+
 .alert { margin-bottom: 1rem; background: var(--paper); }
 
 main {

@@ -1,5 +1,6 @@
 import widgets/dialog
 import widgets/tooltips
+import ./keyboard
 import ./depot
 import ./views/masthead { Masthead }
 import ./views/slip { Slip }
@@ -7,7 +8,7 @@ import ./session
 import ./views/stage { Stage }
 
 view Page() {
-  <div class="page light">
+  <div class="page light" on.keydown={keyboard.press(event)}>
     <Masthead/>
     if depot.is_link_broken {
       <p class="alert warning">"The parcel in that link got lost in the mail. Here's another."</p>

@@ -5,7 +5,7 @@ import ./rules/stroke { Stroke }
 import ./settings
 import ./rules/scales
 import ./rules/game { Game }
-import ./rules/grid { Cell, Direction }
+import ./rules/grid { Cell, Direction, Edge }
 import ./rules/packer
 
 pub live notes = depot.progress_on(depot.current)
@@ -23,6 +23,9 @@ pub live marked_cell = if settings.help.marks_battery {
 // A cell that the player has ringed in pencil, to keep their place.
 pub var ringed: Cell? = none
 
+// The keys pencil around this cell.
+live pencil_cell = @ringed else @marked_cell else Cell { column: 0, row: 0 }
+
 // The way that the carton is tipped just now. This is only for show.
 pub var leaning: Direction? = none
 
@@ -36,6 +39,9 @@ pub fn tilt(direction: Direction) {
   if @game.is_won() { return }
   depot.change(it => _ = it.tilt(@parcel, direction))
   lean(direction)
+
+  // The marker has moved on, so it takes over from the ring.
+  if @marked_cell is not none { @ringed = none }
 }
 
 pub fn start_over() { depot.change(it => it.start_over()) }
@@ -54,12 +60,26 @@ pub action ask_to_cut_open() {
 }
 
 pub fn draw(line: Stroke) {
-  if @notes.is_open { return }
   if line.tapped_cell(@parcel.carton.grid) is some(cell) {
     @ringed = if @ringed == cell { none } else { cell }
   } else {
-    depot.change(it => it.pencil(line.edges(@parcel.carton.grid)))
+    pencil(line.edges(@parcel.carton.grid))
   }
+}
+
+pub fn pencil_beside(side: Direction) {
+  edge = @pencil_cell.edge(side)
+  if @parcel.carton.grid.is_inner(edge) { pencil([edge]) }
+}
+
+pub fn move_ring(direction: Direction) {
+  next = @pencil_cell.neighbor(direction)
+  @ringed = if @parcel.carton.grid.has(next) { next } else { @pencil_cell }
+}
+
+// The map is marked when the box is opened, so it can't be improved afterward.
+fn pencil(edges: [Edge]) {
+  if not @notes.is_open { depot.change(it => it.pencil(edges)) }
 }
 
 action lean(direction: Direction) {

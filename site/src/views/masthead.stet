@@ -1,10 +1,14 @@
 import icons { Icon }
 import locale
 import router
+import ./instructions { Instructions }
+import ./leaflet { Leaflet }
 import ../depot
 import ../rules/order { BoxSize, Order }
 
 pub view Masthead() {
+  var shows_help = false
+
   <header>
     <h1><small>"One battery,"</small>" enormous box"</h1>
     <nav aria-label="Box sizes">
@@ -18,16 +22,21 @@ pub view Masthead() {
       }
     </nav>
     <div class="extras">
-      <button
-        class="plain"
-        aria-label="Today's parcel"
-        data-tip="Today's parcel"
-        on.click={order_todays()}
-      >
+      <Extra label="Today's parcel" on.click={order_todays()}>
         <Icon name={icons.calendar_days}/>
-      </button>
+      </Extra>
+      <Extra label="How to play" on.click={@shows_help = true}>
+        <Icon name={icons.circle_question_mark}/>
+      </Extra>
     </div>
   </header>
+  if @shows_help {
+    <Leaflet title="How to play" on.close={@shows_help = false}><Instructions/></Leaflet>
+  }
+}
+
+view Extra(label: Str, children: view(), ...button) {
+  <button class="plain" aria-label={label} data-tip={label} ...>children()</button>
 }
 
 fn order_todays() {

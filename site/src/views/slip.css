@@ -53,3 +53,7 @@ dl, dd, p { margin: 0; }
 .segmented button { flex: auto; padding-inline: 0.4rem; }
 
 .tools { display: grid; grid-template-columns: 1fr 1fr; gap: 0.5rem; }
+
+.tips { display: grid; gap: 0.2rem; margin: 0; padding: 0; color: var(--faint-ink); list-style: none; }
+.tips li { margin: 0; }
+.tips :global(svg) { margin-right: 0.5rem; }

@@ -19,6 +19,7 @@ pub view Slip() {
     } else {
       <Sums/>
       <HelpChoice/>
+      <Tips/>
     }
     <Tools/>
   </aside>
@@ -71,9 +72,17 @@ view HelpChoice() {
   </div>
 }
 
+view Tips() {
+  <ul class="tips">
+    <li><Icon name={icons.pencil}/>"Tap a dotted line to pencil in a wall."</li>
+    <li class="wide-only"><Icon name={icons.keyboard}/>"Arrows tilt. With Shift, they pencil."</li>
+  </ul>
+}
+
 view Tools() {
   <div class="tools">
-    <button disabled={session.game.tilts.is_empty()} on.click={session.start_over()}>
+    // With `disabled`, some browsers would swallow the arrow keys while this has the focus.
+    <button aria-disabled={session.game.tilts.is_empty()} on.click={session.start_over()}>
       <Icon name={icons.rotate_ccw}/>"Start over"
     </button>
     <button disabled={session.notes.is_open} on.click={session.ask_to_cut_open()}>

@@ -98,10 +98,10 @@
   touch-action: manipulation;
 }
 
-.tilt:hover:enabled { background: #ffdb70; }
-.tilt:active:enabled { transform: translateY(3px); box-shadow: 0 1px 0 #b3811a; }
+.tilt:hover { background: #ffdb70; }
+.tilt:active { transform: translateY(3px); box-shadow: 0 1px 0 #b3811a; }
 .tilt:focus-visible { outline: 3px solid #fff; outline-offset: 3px; }
-.tilt:disabled { opacity: 0.2; }
+.tilt[aria-disabled="true"] { opacity: 0.2; }
 .tilt :global(svg) { width: 2rem; height: 2rem; fill: currentColor; rotate: var(--turn); }
 
 .tilt.up { --turn: 0deg; left: 50%; top: 3.8cqw; }

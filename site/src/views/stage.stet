@@ -26,7 +26,7 @@ pub view Stage() {
           <button
             class="plain tilt {direction.name}"
             aria-label="Tilt {direction.name}"
-            disabled={session.game.is_won()}
+            aria-disabled={session.game.is_won()}
             on.click={session.tilt(direction)}
           >
             <Icon name={icons.arrow_big_up}/>

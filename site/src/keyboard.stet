@@ -1,0 +1,36 @@
+import widgets/shortcuts { Command }
+import ./rules/grid { Direction }
+import ./session
+
+pub type Shortcut = tilt(Direction) | pencil(Direction) | move_ring(Direction) | start_over
+
+pub const commands: List<Command<Shortcut>> = [
+  Command { id: :tilt(:up), label: "Tilt up", keys: "up" },
+  Command { id: :tilt(:left), label: "Tilt left", keys: "left" },
+  Command { id: :tilt(:down), label: "Tilt down", keys: "down" },
+  Command { id: :tilt(:right), label: "Tilt right", keys: "right" },
+  Command { id: :pencil(:up), label: "Wall above", keys: "shift+up" },
+  Command { id: :pencil(:left), label: "Wall on the left", keys: "shift+left" },
+  Command { id: :pencil(:down), label: "Wall below", keys: "shift+down" },
+  Command { id: :pencil(:right), label: "Wall on the right", keys: "shift+right" },
+  Command { id: :move_ring(:up), label: "Ring up", keys: "i" },
+  Command { id: :move_ring(:left), label: "Ring left", keys: "j" },
+  Command { id: :move_ring(:down), label: "Ring down", keys: "k" },
+  Command { id: :move_ring(:right), label: "Ring right", keys: "l" },
+  Command { id: :start_over, label: "Start over", keys: "r" },
+]
+
+var listener = shortcuts.Listener()
+
+pub fn press(event: KeyEvent) {
+  shortcut = @listener.press(event, commands) else return
+
+  // A key that's held down mustn't run up the score.
+  if event.repeat { return }
+  match shortcut {
+    :tilt(direction) => session.tilt(direction)
+    :pencil(side) => session.pencil_beside(side)
+    :move_ring(direction) => session.move_ring(direction)
+    :start_over => session.start_over()
+  }
+}

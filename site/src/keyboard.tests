@@ -1,0 +1,46 @@
+import test_tabs { BrowserTab, css, open_tab, wait }
+import ./helpers { pencil_marks, score, shortest_route }
+
+with test_tabs
+
+fn press_each(tab: BrowserTab, keys: Str) {
+  for key in keys.words() { tab.press(key) }
+}
+
+test "the arrows tilt until the battery is out, and R starts over" {
+  tab = open_tab("/")
+  press_each(tab, "up {shortest_route} left")
+  expect score(tab) == ["6", "5", "6"]
+  press_each(tab, "r left")
+  expect score(tab) == ["1", "5", "6"]
+}
+
+test "a key that's held down tilts once" {
+  tab = open_tab("/")
+  tab.key_down("left")
+  wait(2s)
+  tab.key_up("left")
+  expect score(tab)[0] == "1"
+}
+
+test "Shift and an arrow pencils beside the ring, or after a tilt beside the battery" {
+  tab = open_tab("/")
+  press_each(tab, "shift+up j j shift+down left shift+left")
+  expect pencil_marks(tab) == "Pencil marks: above D2, above B3, left of C2"
+  expect score(tab)[0] == "1"
+}
+
+test "with nothing marked, the keys don't give the battery away" {
+  tab = open_tab("/")
+  tab.click("Nothing")
+  press_each(tab, "shift+down i j shift+up k l down shift+right")
+  expect pencil_marks(tab) == "Pencil marks: above A2, left of C2"
+}
+
+test "the keys do nothing behind a dialog" {
+  tab = open_tab("/")
+  tab.click(each("How to play", "Cut it open"))
+  expect tab.count(css("dialog")) == 1
+  press_each(tab, "left escape down")
+  expect score(tab)[0] == "1" and tab.count(css("dialog, .partition")) == 0
+}
