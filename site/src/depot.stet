@@ -17,6 +17,11 @@ live linked = Order.from_code(router.query("parcel") else @resumed.code())
 pub live is_link_broken = @linked is none
 pub live current = @linked else @resumed
 
+// Every parcel that has been played, from the smallest up.
+pub live begun = @saved.all.keys()
+  .filter_map(code => Order.from_code(code))
+  .sorted_by(it => (Int(it.size), it.number))
+
 pub fn link(to: Order) -> Href { "?parcel={to.code()}" }
 
 pub fn progress_on(wanted: Order) -> Progress { @saved.all.get(wanted.code()) else Progress {} }

@@ -1,12 +1,14 @@
 import icons { Icon }
 import locale
 import router
+import ./deliveries { Deliveries }
 import ./instructions { Instructions }
 import ./leaflet { Leaflet }
 import ../depot
 import ../rules/order { BoxSize, Order }
 
 pub view Masthead() {
+  var shows_log = false
   var shows_help = false
 
   <header>
@@ -25,11 +27,19 @@ pub view Masthead() {
       <Extra label="Today's parcel" on.click={order_todays()}>
         <Icon name={icons.calendar_days}/>
       </Extra>
+      <Extra label="Delivery log" on.click={@shows_log = true}>
+        <Icon name={icons.clipboard_list}/>
+      </Extra>
       <Extra label="How to play" on.click={@shows_help = true}>
         <Icon name={icons.circle_question_mark}/>
       </Extra>
     </div>
   </header>
+  if @shows_log {
+    <Leaflet title="Delivery log" on.close={@shows_log = false}>
+      <Deliveries on.choose={@shows_log = false}/>
+    </Leaflet>
+  }
   if @shows_help {
     <Leaflet title="How to play" on.close={@shows_help = false}><Instructions/></Leaflet>
   }

@@ -1,0 +1,59 @@
+// A table of every parcel that the player has begun.
+import fields
+import extra/data_table
+import ../depot
+import ../rules/order { Order }
+import ../rules/progress { Progress }
+import ./outcome { Stars }
+
+pub data Delivery { code: Text, title: Text, status: Text, best: Int?, par: Int?, stars: Int }
+pub Delivery is fields.Fields
+
+fn delivery(ordered: Order, notes: Progress) -> Delivery {
+  Delivery {
+    code: ordered.code(),
+    title: ordered.title(),
+    status: status(notes),
+    best: notes.best?.tilts,
+    par: notes.best?.par,
+    stars: notes.best?.stars() else 0,
+  }
+}
+
+fn status(notes: Progress) -> Text {
+  if notes.best is not none {
+    "Battery out"
+  } else if notes.is_open {
+    "Cut open"
+  } else {
+    "Still rattling"
+  }
+}
+
+pub view Deliveries(on.choose) {
+  live rows = depot.begun.map(ordered => delivery(ordered, depot.progress_on(ordered)))
+  live columns = [
+    data_table.column("title", "Parcel"),
+    data_table.column("status", "Status"),
+    data_table.column("best", "Best", numeric: true),
+    data_table.column("par", "Par", numeric: true),
+    data_table.column("stars", "Stars"),
+  ]
+  live table = data_table.table(@rows, row => row.code, @columns, is_paged: false)
+
+  <data_table.Table
+    table={@table}
+    label="Parcels"
+    empty="Nothing yet. Give the box a tilt."
+    cards={false}
+    style.max-height="60vh"
+  >
+    view cell(row, field) {
+      match field {
+        "title" => <a href="?parcel={row.code}" on.click={on.choose()}>{row.title}</a>
+        "stars" => <Stars count={row.stars}/>
+        else => "{@table.cell_text(row, field)}"
+      }
+    }
+  </data_table.Table>
+}

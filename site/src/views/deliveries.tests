@@ -1,0 +1,27 @@
+import test_tabs { css, open_tab }
+import ../helpers { score, shortest_route, tilt }
+
+with test_tabs
+
+test "the log starts empty" {
+  tab = open_tab("/")
+  tab.click("Delivery log")
+  expect tab.is_visible("Nothing yet. Give the box a tilt.")
+}
+
+test "the log lists each parcel that was begun, and leads back to it" {
+  tab = open_tab("/?parcel=huge-2")
+  tilt(tab, "up")
+  tab.click("Enormous")
+  tab.click("Cut it open")
+  tab.click("Cut the tape")
+  tab.click("Large")
+  tilt(tab, "up {shortest_route}")
+  tab.click("Next parcel")
+  tab.click("Delivery log")
+  expect tab.texts(css("tbody :is(th, td)")).chunks(5).map(row => row[..4].join("|"))
+    == ["Large No. 1|Battery out|6|5", "Huge No. 2|Still rattling||", "Enormous No. 1|Cut open||"]
+  expect tab.count(css("tbody .earned")) == 2
+  tab.click("Large No. 1")
+  expect tab.count(css("dialog")) == 0 and score(tab) == ["6", "5", "6"]
+}
