@@ -111,3 +111,11 @@ test "the game can still be played when nothing can be saved" {
   tilt(tab, shortest_route)
   expect score(tab) == ["5", "5", "5"]
 }
+
+test "the sound stays off once it's turned off" {
+  tab = open_tab("/")
+  expect tab.attribute("Sound", "aria-pressed") == "true"
+  tab.click("Sound")
+  tab.reload()
+  expect tab.attribute("Sound", "aria-pressed") == "false"
+}

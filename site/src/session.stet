@@ -1,5 +1,6 @@
 // The parcel that's on the scales, and all that the player can do to it.
 import widgets/dialog
+import ./sound
 import ./depot
 import ./rules/stroke { Stroke }
 import ./settings
@@ -39,6 +40,7 @@ pub fn tilt(direction: Direction) {
   if @game.is_won() { return }
   depot.change(it => _ = it.tilt(@parcel, direction))
   lean(direction)
+  if settings.has_sound { make_noise() }
 
   // The marker has moved on, so it takes over from the ring.
   if @marked_cell is not none { @ringed = none }
@@ -80,6 +82,11 @@ pub fn move_ring(direction: Direction) {
 // The map is marked when the box is opened, so it can't be improved afterward.
 fn pencil(edges: [Edge]) {
   if not @notes.is_open { depot.change(it => it.pencil(edges)) }
+}
+
+fn make_noise() {
+  if @game.last_move is some(move) { sound.slide(move) }
+  if @game.is_won() { sound.fanfare() }
 }
 
 action lean(direction: Direction) {
