@@ -1,4 +1,4 @@
-import test_tabs { BrowserTab, css, open_tab, wait }
+import test_tabs { BrowserTab, css, open_tab }
 import ./helpers { pencil_marks, score, shortest_route }
 
 with test_tabs
@@ -18,7 +18,7 @@ test "the arrows tilt until the battery is out, and R starts over" {
 test "a key that's held down tilts once" {
   tab = open_tab("/")
   tab.key_down("left")
-  wait(2s)
+  tab.key_repeat("left")
   tab.key_up("left")
   expect score(tab)[0] == "1"
 }
