@@ -1,4 +1,5 @@
 import widgets/dialog
+import widgets/toasts
 import widgets/tooltips
 import ./keyboard
 import ./depot
@@ -15,6 +16,7 @@ view Page() {
     }
     <main><Stage/><Slip/></main>
     <dialog.ConfirmDialog/>
+    <toasts.ToastList/>
     <tooltips.Tooltips/>
   </div>
 }

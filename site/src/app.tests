@@ -119,3 +119,14 @@ test "the sound stays off once it's turned off" {
   tab.reload()
   expect tab.attribute("Sound", "aria-pressed") == "false"
 }
+
+test "a challenge has the best score and a link to the same parcel" {
+  tab = open_tab("/")
+  expect not tab.is_visible("Challenge a friend")
+  tilt(tab, "up {shortest_route}")
+  tab.click("Start over")
+  tab.click("Challenge a friend")
+  copied = tab.copied() else ""
+  expect copied.contains("Large No. 1\n⭐⭐ Out in 6 tilts (par 5)\nhttp")
+  expect copied.ends_with("/?parcel=large-1")
+}

@@ -52,7 +52,8 @@ dl, dd, p { margin: 0; }
 .segmented { display: flex; width: 100%; background: #ebe1c9; }
 .segmented button { flex: auto; padding-inline: 0.4rem; }
 
-.tools { display: grid; grid-template-columns: 1fr 1fr; gap: 0.5rem; }
+.tools { display: flex; flex-wrap: wrap; gap: 0.5rem; }
+.tools > :global(button) { flex: 40%; }
 
 .tips { display: grid; gap: 0.2rem; margin: 0; padding: 0; color: var(--faint-ink); list-style: none; }
 .tips li { margin: 0; }

@@ -1,5 +1,6 @@
 // The packing slip, which keeps the score and does the sums.
 import icons { Icon }
+import ./challenge { ChallengeButton }
 import ../depot
 import ./outcome { Outcome }
 import ../rules/assistance { Assistance }
@@ -88,5 +89,6 @@ view Tools() {
     <button disabled={session.notes.is_open} on.click={session.ask_to_cut_open()}>
       <Icon name={icons.scissors}/>"Cut it open"
     </button>
+    if session.notes.best is some(best) { <ChallengeButton best={best}/> }
   </div>
 }
