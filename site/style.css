@@ -30,6 +30,8 @@ body {
 }
 
 dialog { background: var(--paper); }
+.leaflet { width: min(36rem, 100vw - 1rem); max-width: none; }
+.leaflet :is(th, td) { padding-inline: 0.3rem; }
 dialog h2 { font: 700 1.45rem / 1.1 var(--font-heading); letter-spacing: 0.02em; text-transform: uppercase; }
 
 .alert { margin-bottom: 1rem; background: var(--paper); }

@@ -130,3 +130,18 @@ test "a challenge has the best score and a link to the same parcel" {
   expect copied.contains("Large No. 1\n⭐⭐ Out in 6 tilts (par 5)\nhttp")
   expect copied.ends_with("/?parcel=large-1")
 }
+
+test "on a phone the page fits, and the score is beside the box" {
+  tab = open_tab(each("/", "/?parcel=absurd-1"))
+  tab.resize(320, 640)
+  tilt(tab, "left")
+  wait(1s)
+  expect tab.texts(css(".caption")) == ["1 tilt par {score(tab)[1]}", said(tab)]
+  for part in [".scale.top-right", ".tilt.right", ".extras", "aside"] {
+    box = tab.bounding_box(css(part))
+    expect box.x + box.width <= 320.0
+  }
+
+  tab.resize(660, 900)
+  expect not tab.is_visible(css(".caption.above"))
+}

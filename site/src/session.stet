@@ -1,5 +1,6 @@
 // The parcel that's on the scales, and all that the player can do to it.
 import widgets/dialog
+import ./rules/commentary
 import ./sound
 import ./depot
 import ./rules/stroke { Stroke }
@@ -13,6 +14,7 @@ pub live notes = depot.progress_on(depot.current)
 pub live parcel = packer.pack(depot.current)
 pub live game = Game.replay(@parcel, @notes.tilts)
 pub live readings = @game.readings()
+pub live remark = commentary.describe(@game, settings.help, @notes.is_open)
 
 // Where the scales put the battery, unless the player would rather work that out.
 pub live marked_cell = if settings.help.marks_battery {

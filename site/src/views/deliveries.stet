@@ -39,14 +39,13 @@ pub view Deliveries(on.choose) {
     data_table.column("par", "Par", numeric: true),
     data_table.column("stars", "Stars"),
   ]
-  live table = data_table.table(@rows, row => row.code, @columns, is_paged: false)
+  live table = data_table.table(@rows, row => row.code, @columns)
 
   <data_table.Table
     table={@table}
     label="Parcels"
     empty="Nothing yet. Give the box a tilt."
     cards={false}
-    style.max-height="60vh"
   >
     view cell(row, field) {
       match field {
@@ -56,4 +55,5 @@ pub view Deliveries(on.choose) {
       }
     }
   </data_table.Table>
+  if @table.page_count > 1 { <data_table.Footer table={@table}/> }
 }

@@ -1,13 +1,13 @@
 path { fill: none; }
 
-.inside { fill: #8a5c28; }
+.inside { fill: #7d5223; }
 .partitions { filter: drop-shadow(0 7px 2px #2b1705aa); }
-.partition { stroke: #f3d9a8; stroke-width: 14; stroke-linecap: square; }
-.fluting { stroke: #b98846; stroke-width: 7; stroke-dasharray: 3 4; }
+.partition { stroke: #f3d9a8; stroke-width: 10; stroke-linecap: round; }
+.fluting { stroke: #b98846; stroke-width: 5; stroke-dasharray: 2 3; }
 
 .leg path { stroke: var(--yellow); stroke-width: 4.5; stroke-linecap: round; stroke-linejoin: round; }
 .leg circle { fill: var(--yellow); }
-.leg text { fill: var(--ink); font-size: 18px; font-weight: 700; text-anchor: middle; dominant-baseline: central; }
+.leg text { fill: var(--ink); font-size: 22px; font-weight: 700; text-anchor: middle; dominant-baseline: central; }
 
 .flap {
   fill: #dfb67c;

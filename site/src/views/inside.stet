@@ -1,7 +1,7 @@
 // The inside of a carton that has been opened.
 import ../rules/game { Move, shortest_moves }
 import ../rules/parcel { Parcel }
-import ./plan { Plan, Point, rim }
+import ./plan { Plan, rim }
 
 pub view Inside(plan: Plan, packed: Parcel) {
   <rect
@@ -19,6 +19,9 @@ pub view Inside(plan: Plan, packed: Parcel) {
       <path class="fluting" d={plan.line(edge)}/>
     }
   </g>
+}
+
+pub view Route(plan: Plan, packed: Parcel) {
   for index, move in shortest_moves(packed) key index {
     <Leg plan={plan} move={move} number={index + 1}/>
   }
@@ -31,7 +34,7 @@ view Leg(plan: Plan, move: Move, number: Int) {
 
   <g class="leg" transform="{plan.place_in(move.from)} rotate({@heading})">
     <path d="M12 14H{@end}m-10 -8l10 8l-10 8"/>
-    <g transform="translate(46 14) rotate({-@heading})"><circle r="14"/><text>"{number}"</text></g>
+    <g transform="translate(46 14) rotate({-@heading})"><circle r="17"/><text>"{number}"</text></g>
   </g>
 }
 

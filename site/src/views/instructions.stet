@@ -19,7 +19,7 @@ pub view Instructions() {
     </li>
     <li>
       <b>"Pencil. "</b>
-      "If it stopped short, it hit a partition. Tap a dotted line or drag along it to draw a wall, "
+      "If it stopped short, it hit a partition. Tap a grid line or drag along it to draw a wall, "
       "and do it again to rub it out. Tap the middle of a cell to ring it and keep your place."
     </li>
     <li>

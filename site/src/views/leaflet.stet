@@ -3,7 +3,7 @@ import widgets/dialog
 
 // A dialog with a heading and a button to close it.
 pub view Leaflet(title: Str, children: view(), on.close) {
-  <dialog.Dialog aria-label={title} on.close={on.close()}>
+  <dialog.Dialog class="leaflet" aria-label={title} on.close={on.close()}>
     <header class="row">
       <h2>{title}</h2>
       <button class="ghost icon end" aria-label="Close" on.click={on.close()}>

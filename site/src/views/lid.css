@@ -27,7 +27,10 @@ tspan { font-size: 0.7em; }
 
 .cut-edge { fill: #9a6a30; }
 .darkness { fill: #21140a; }
-.hand-hole text { font-size: 11px; letter-spacing: 0.06em; }
+.hand-hole text { font-size: 13px; }
+
+.open .grid-line { stroke: #d5a666; }
+.open .hand-hole text { fill: #f3d9a8; }
 
 @media (width < 40rem) {
   .coordinate, .column-grams, .row-grams { font-size: 24px; }

@@ -1,5 +1,5 @@
 // The top of the carton, which is also the player's map.
-import ./inside { Flaps, Inside }
+import ./inside { Flaps, Inside, Route }
 import ./tracks { Tracks }
 import ../settings
 import ./celebration { Celebration }
@@ -14,6 +14,7 @@ pub view Lid(plan: Plan) {
 
   <svg
     id="lid"
+    class.open={session.notes.is_open}
     viewBox="0 0 {plan.width()} {plan.height()}"
     role="img"
     aria-label="The lid, {plan.grid.columns} cells by {plan.grid.rows}, with the hand hole at {@hole.name()}"
@@ -23,7 +24,10 @@ pub view Lid(plan: Plan) {
     <PrintedGrid plan={plan}/>
     if settings.help.marks_battery and not session.notes.is_open { <Tracks plan={plan}/> }
     <HandHole plan={plan}/>
-    if session.notes.is_open { <Flaps plan={plan}/> }
+    if session.notes.is_open {
+      <Route plan={plan} packed={session.parcel}/>
+      <Flaps plan={plan}/>
+    }
     if session.game.is_won() {
       <Celebration plan={plan} hole={@hole}/>
     } else if session.notes.is_open {
@@ -73,7 +77,7 @@ view HandHole(plan: Plan) {
   <g class="hand-hole" transform={@placing}>
     <rect class="cut-edge" x="-42" y="-27" width="84" height="53" rx="26"/>
     <rect class="darkness" x="-40" y="-23" width="80" height="47" rx="24"/>
-    <text y="38">"HAND HOLE"</text>
+    if not session.game.is_won() { <text y="38">"HAND HOLE"</text> }
   </g>
   <g clip-path="url(#through-hole)"><RealBattery plan={plan}/></g>
 }

@@ -40,5 +40,6 @@ button :global(svg) { width: 1.35rem; height: 1.35rem; }
 @media (width < 48rem) {
   header { grid-template-columns: 1fr auto; column-gap: 0; margin-bottom: 0.5rem; }
   nav { grid-area: 2 / 1 / 3 / 3; }
+  button { width: 2.25rem; }
   a { padding-inline: 0.3rem; }
 }

@@ -11,7 +11,8 @@ pub view Outcome() {
     if not session.notes.is_open {
       <Stars count={@record.stars()}/>
       <p class="verdict">
-        "Out in {@record.tilts} tilts, but it can be done in {@record.par}. "
+        "Out in {@record.tilts} tilts, but it can be done in {@record.par}."
+        <br/>
         "Start over, and your map stays."
       </p>
     } else {

@@ -14,7 +14,7 @@ svg {
 
 path { fill: none; stroke: var(--graphite); stroke-linecap: round; stroke-linejoin: round; pointer-events: none; }
 
-.penciled { stroke-width: 5.5; stroke-dasharray: 1; opacity: 0.9; animation: sketch 260ms ease-out; }
+.penciled { stroke-width: 4; stroke-dasharray: 1; opacity: 0.88; animation: sketch 260ms ease-out; }
 .wrong { stroke: #ff8a75; stroke-width: 3.5; }
 .pending { stroke: #fffaeb; stroke-width: 12; opacity: 0.55; }
 .ring { stroke-width: 3.5; }

@@ -1,4 +1,5 @@
 aside {
+  --secondary: #ebe1c9;
   display: grid;
   gap: 0.85rem;
   padding: 1.1rem 1.25rem 1.6rem;
@@ -58,3 +59,8 @@ dl, dd, p { margin: 0; }
 .tips { display: grid; gap: 0.2rem; margin: 0; padding: 0; color: var(--faint-ink); list-style: none; }
 .tips li { margin: 0; }
 .tips :global(svg) { margin-right: 0.5rem; }
+
+/* On a phone the stage shows these words, and this copy is only for screen readers. */
+@media (width < 40rem) {
+  .commentary { position: absolute; width: 1px; height: 1px; overflow: hidden; clip-path: inset(50%); }
+}

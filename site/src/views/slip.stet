@@ -4,7 +4,6 @@ import ./challenge { ChallengeButton }
 import ../depot
 import ./outcome { Outcome }
 import ../rules/assistance { Assistance }
-import ../rules/commentary
 import ../rules/grid { column_letter }
 import ../session
 import ../settings
@@ -12,9 +11,7 @@ import ../settings
 pub view Slip() {
   <aside aria-label="Packing slip">
     <Score/>
-    <p class="commentary" role="status">
-      {commentary.describe(session.game, settings.help, session.notes.is_open)}
-    </p>
+    <p class="commentary" role="status">{session.remark}</p>
     if session.game.is_won() or session.notes.is_open {
       <Outcome/>
     } else {
@@ -75,7 +72,7 @@ view HelpChoice() {
 
 view Tips() {
   <ul class="tips">
-    <li><Icon name={icons.pencil}/>"Tap a dotted line to pencil in a wall."</li>
+    <li><Icon name={icons.pencil}/>"Tap a grid line to pencil in a wall."</li>
     <li class="wide-only"><Icon name={icons.keyboard}/>"Arrows tilt. With Shift, they pencil."</li>
   </ul>
 }

@@ -83,6 +83,25 @@
   font: 1.35cqw / 1.3 var(--font-typed);
 }
 
+.captions { display: none; }
+
+.caption {
+  position: absolute;
+  inset-inline: 22cqw;
+  display: grid;
+  align-content: center;
+  height: 20cqw;
+  margin: 0;
+  color: var(--paper);
+  font-size: 3.7cqw;
+  line-height: 1.25;
+  text-align: center;
+}
+
+.caption b { font: 700 8cqw / 1 var(--font-heading); text-transform: uppercase; }
+.caption.above { top: -21cqw; }
+.caption.below { bottom: -32cqw; }
+
 .tilt {
   position: absolute;
   display: grid;
@@ -112,6 +131,10 @@
 /* On a phone the carton takes the whole width, and the buttons line up under the thumbs. */
 @media (width < 40rem) {
   .floor { --lid-width: 98cqw; padding-block: 23cqw 0; }
+  .captions { display: block; }
   .tilts { display: flex; justify-content: center; gap: 3cqw; margin-top: 35cqw; }
   .tilt { position: static; width: 21cqw; height: 14cqw; border-radius: 0.8rem; translate: none; }
+
+  /* Once the battery is out, the buttons make room for the result. */
+  .tilt[aria-disabled="true"] { display: none; }
 }

@@ -15,6 +15,7 @@ pub view Stage() {
     <div class="floor" style.--aspect={@layout.width() / @layout.height()}>
       <div class="rig">
         <Dials readings={session.readings}/>
+        <Captions/>
         <div class="carton" key={depot.current.code()} data-leaning={session.leaning?.name}>
           <Lid plan={@layout}/>
           <Pencil plan={@layout}/>
@@ -35,6 +36,16 @@ pub view Stage() {
       </div>
     </div>
   </section>
+}
+
+// On a phone the slip is out of sight below, so these repeat its news between the scales.
+view Captions() {
+  <div class="captions" aria-hidden="true">
+    <p class="caption above">
+      <b>{session.game.tilts.size.with_noun("tilt", "tilts")}</b>" par {session.parcel.par()}"
+    </p>
+    <p class="caption below">{session.remark}</p>
+  </div>
 }
 
 view Front() {

@@ -5,7 +5,7 @@ path { fill: none; stroke: #0f5f5b; stroke-linecap: round; }
 .track, .bumped { animation: appear 200ms 300ms backwards; }
 
 .start path { stroke-width: 3.5; }
-.start text { fill: #0f5f5b; font-size: 11px; font-weight: 700; text-anchor: middle; }
+.start text { fill: #0f5f5b; font-size: 14px; font-weight: 700; text-anchor: middle; }
 
 @keyframes appear {
   from { opacity: 0; }
