@@ -1,4 +1,6 @@
 import test_tabs { css, open_tab, wait }
+import ./rules/order { Order }
+import ./rules/packer
 import ./helpers { dials, said, score, shortest_route, tilt }
 
 with test_tabs
@@ -144,4 +146,22 @@ test "on a phone the page fits, and the score is beside the box" {
 
   tab.resize(660, 900)
   expect not tab.is_visible(css(".caption.above"))
+}
+
+test "the largest box can be played to par, and its dials always add up to 24 g" {
+  packed = packer.pack(Order { size: :absurd, number: 1 })
+  tab = open_tab("/")
+  tab.click("Absurd")
+  for direction in packed.shortest_route(packed.start) {
+    tilt(tab, direction.name)
+    grams = dials(tab).words().list().filter_map(word => word.to_int())
+    expect grams.size == 4 and grams.sum() == 24
+  }
+
+  expect score(tab) == ["13", "13", "13"] and not tab.is_visible("Bigger box")
+}
+
+test "nothing that's clicked at random breaks the page" {
+  set_time_limit(120s)
+  open_tab("/").run_random_steps(80)
 }

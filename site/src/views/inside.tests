@@ -51,3 +51,12 @@ test "making par opens the box" {
   tilt(tab, shortest_route)
   expect tab.count(css(".partition")) == 7 and tab.count(css(".earned")) == 3
 }
+
+test "going Back while being asked doesn't cut open a different parcel" {
+  tab = open_tab("/")
+  tab.click("Huge")
+  tab.click("Cut it open")
+  tab.back()
+  if tab.is_visible("Cut the tape") { tab.click("Cut the tape") }
+  expect tab.count(css(".partition")) == 0
+}
