@@ -1,11 +1,10 @@
 import widgets/dialog
 import widgets/toasts
 import widgets/tooltips
-import ./keyboard
 import ./depot
+import ./keyboard
 import ./views/masthead { Masthead }
 import ./views/slip { Slip }
-import ./session
 import ./views/stage { Stage }
 
 view Page() {

@@ -1,7 +1,7 @@
 import test_tabs { css, open_tab, wait }
+import ./helpers { dials, said, score, shortest_route, tilt }
 import ./rules/order { Order }
 import ./rules/packer
-import ./helpers { dials, said, score, shortest_route, tilt }
 
 with test_tabs
 

@@ -1,14 +1,14 @@
 // The parcel that's on the scales, and all that the player can do to it.
 import widgets/dialog
-import ./rules/commentary
-import ./sound
 import ./depot
-import ./rules/stroke { Stroke }
-import ./settings
-import ./rules/scales
+import ./rules/commentary
 import ./rules/game { Game }
 import ./rules/grid { Cell, Direction, Edge }
 import ./rules/packer
+import ./rules/scales
+import ./rules/stroke { Stroke }
+import ./settings
+import ./sound
 
 pub live notes = depot.progress_on(depot.current)
 pub live parcel = packer.pack(depot.current)
@@ -40,7 +40,7 @@ task forget_ring {
 
 pub fn tilt(direction: Direction) {
   if @game.is_won() { return }
-  depot.change(it => _ = it.tilt(@parcel, direction))
+  depot.change(it => it.tilt(@parcel, direction))
   lean(direction)
   if settings.has_sound { make_noise() }
 

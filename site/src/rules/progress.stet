@@ -1,7 +1,7 @@
 // All that's remembered about one parcel. The layout isn't here, since its order brings that again.
 import json { Json }
 import ./findings { Findings }
-import ./game { Game, Move }
+import ./game { Game }
 import ./grid { Direction, Edge }
 import ./parcel { Parcel }
 
@@ -20,8 +20,8 @@ pub fn Record.stars(self) -> Int {
   if @tilts <= @par { 3 } else if @tilts <= 2 * @par { 2 } else { 1 }
 }
 
-// Returns none, and does nothing, if the battery is already out.
-pub fn Progress.tilt(edit self, parcel: Parcel, direction: Direction) -> Move? {
+// Does nothing if the battery is already out.
+pub fn Progress.tilt(edit self, parcel: Parcel, direction: Direction) {
   // A record is never lost or made worse.
   claim if old @best is some(earlier) { @best is some(later) and later.tilts <= earlier.tilts }
 
@@ -32,14 +32,12 @@ pub fn Progress.tilt(edit self, parcel: Parcel, direction: Direction) -> Move? {
   claim if (old @findings).are_true_of(parcel.carton) { @findings.are_true_of(parcel.carton) }
 
   var game = Game.replay(parcel, @tilts)
-  move = try game.tilt(direction)
+  move = game.tilt(direction) else return
   @tilts = game.tilts
   @findings.learn(parcel.carton.grid, move)
   if game.is_won() and not @is_open {
     @keep_if_best(Record { tilts: @tilts.size, par: parcel.par() })
   }
-
-  move
 }
 
 fn Progress.keep_if_best(edit self, record: Record) {

@@ -1,7 +1,7 @@
 import ./samples { small_parcel }
 
 fn play(edit progress: Progress, tilts: [Direction]) {
-  for direction in tilts { _ = progress.tilt(small_parcel(), direction) }
+  for direction in tilts { progress.tilt(small_parcel(), direction) }
 }
 
 expect [5, 6, 10, 11].map(tilts => Record { tilts, par: 5 }.stars()) == [3, 2, 2, 1]

@@ -1,19 +1,18 @@
 // The top of the carton, which is also the player's map.
-import ./inside { Flaps, Inside, Route }
-import ./tracks { Tracks }
-import ../settings
-import ./celebration { Celebration }
-import ../rules/scales { far_share }
 import ../rules/grid { Cell, column_letter }
+import ../rules/scales { far_share }
 import ../session
+import ../settings
 import ./battery { Battery, Outline, Sliding }
+import ./celebration { Celebration }
+import ./inside { Flaps, Inside, Route }
 import ./plan { Plan, rim }
+import ./tracks { Tracks }
 
 pub view Lid(plan: Plan) {
   live hole = session.parcel.carton.hole
 
   <svg
-    id="lid"
     class.open={session.notes.is_open}
     viewBox="0 0 {plan.width()} {plan.height()}"
     role="img"

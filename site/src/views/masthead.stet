@@ -1,12 +1,12 @@
 import icons { Icon }
 import locale
 import router
+import ../depot
+import ../rules/order { BoxSize, Order }
 import ../settings
 import ./deliveries { Deliveries }
 import ./instructions { Instructions }
 import ./leaflet { Leaflet }
-import ../depot
-import ../rules/order { BoxSize, Order }
 
 pub view Masthead() {
   var shows_log = false

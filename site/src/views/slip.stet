@@ -1,12 +1,12 @@
 // The packing slip, which keeps the score and does the sums.
 import icons { Icon }
-import ./challenge { ChallengeButton }
 import ../depot
-import ./outcome { Outcome }
 import ../rules/assistance { Assistance }
 import ../rules/grid { column_letter }
 import ../session
 import ../settings
+import ./challenge { ChallengeButton }
+import ./outcome { Outcome }
 
 pub view Slip() {
   <aside aria-label="Packing slip">

@@ -1,11 +1,11 @@
 // The carton on the floor, with a button to tip it each way.
 import icons { Icon }
 import ../depot
-import ./pencil { Pencil }
-import ./dials { Dials }
 import ../rules/grid { Direction }
 import ../session
+import ./dials { Dials }
 import ./lid { Lid }
+import ./pencil { Pencil }
 import ./plan { Plan }
 
 pub view Stage() {
