@@ -53,14 +53,13 @@ pub fn start_over() { depot.change(it => it.start_over()) }
 pub action ask_to_cut_open() {
   skip if running
 
-  asked_about = depot.current
   is_sure = await dialog.confirm(
     "Cut the box open?",
     detail: "You'll see the partitions and the shortest route, but you can't set a record on this parcel afterward.",
     accept: "Cut the tape",
     decline: "Keep it sealed",
   )
-  if is_sure and depot.current == asked_about { depot.change(it => it.is_open = true) }
+  if is_sure { depot.change(it => it.is_open = true) }
 }
 
 pub fn draw(line: Stroke) {

@@ -20,6 +20,7 @@ test "nothing of the inside is drawn until the tape is cut" {
     "M168 288L288 288", "M288 168L288 288", "M288 408L408 408", "M288 48L288 168",
     "M408 168L528 168", "M408 408L408 528", "M528 408L528 528",
   ]
+  expect tab.attribute(css(":nth-child(3 of .leg) > path"), "d") == "M12 14H186m-10 -8l10 8l-10 8"
   expect tab.texts(css(".route li")) == ["←", "↓", "←", "↓", "→"]
   expect tab.attribute(css(".leg", text: "1"), "transform")
     == "translate(468 228) scale(1.2) rotate(180)"
@@ -57,6 +58,29 @@ test "going Back while being asked doesn't cut open a different parcel" {
   tab.click("Huge")
   tab.click("Cut it open")
   tab.back()
-  if tab.is_visible("Cut the tape") { tab.click("Cut the tape") }
-  expect tab.count(css(".partition")) == 0
+  expect tab.count(css("dialog, .partition")) == 0
+}
+
+test "in an open box, the battery is seen sliding to where it stops" {
+  tab = open_tab("/")
+  cut_open(tab)
+  tilt(tab, "left")
+  battery = "svg > g:has(> .sliding > .battery)"
+  expect tab.attribute(css(battery), "transform") == "translate(348 228) scale(1.2)"
+  expect (tab.attribute(css("{battery} > g"), "style") else "").contains("--from-x: 100px")
+}
+
+test "a record above par is kept when the box is cut open, and isn't called perfect" {
+  tab = open_tab("/")
+  tilt(tab, "up {shortest_route}")
+  cut_open(tab)
+  expect tab.texts(css(".verdict")) == ["Your best with the lid on was 6 tilts."]
+  expect tab.count(css(".earned")) == 2
+}
+
+test "giving up on a parcel leads on to the next" {
+  tab = open_tab("/")
+  cut_open(tab)
+  tab.click("Next parcel")
+  expect tab.address() == "/?parcel=large-2" and tab.count(css(".partition")) == 0
 }

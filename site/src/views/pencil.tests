@@ -47,3 +47,14 @@ test "a click in the middle of a cell rings it" {
   click_lid(tab, 108.0, 348.0)
   expect tab.count(css(".ring, .penciled")) == 0
 }
+
+test "a second finger doesn't take over a stroke" {
+  tab = open_blank_tab()
+  tab.add_touch_screen()
+  tab.visit("/")
+  tab.finger_down(css("#pencil"), 228.0, 288.0)
+  tab.finger_down(css("#pencil"), 528.0, 468.0, finger: 2)
+  tab.finger_up(finger: 2)
+  tab.finger_up()
+  expect pencil_marks(tab) == "Pencil marks: above B3"
+}
