@@ -1,4 +1,4 @@
-import test_tabs { BrowserTab, css, open_tab, wait }
+import test_tabs { BrowserTab, css, open_blank_tab, open_tab, wait }
 import ./helpers { click_lid, score, shortest_route, tilt }
 
 with test_tabs
@@ -50,4 +50,14 @@ test "today's parcel changes overnight, without a reload" {
   wait(24h)
   tab.click("Today's parcel")
   expect title(tab) != yesterday and title(tab).starts_with("Enormous")
+}
+
+// A test's clock starts on 2027-03-01 at 09:00 UTC, which in Honolulu is the night before.
+test "today's parcel is the one for the player's own date" {
+  (zone, number) = each(("UTC", 20270301), ("Pacific/Honolulu", 20270228))
+  tab = open_blank_tab()
+  tab.set_time_zone(zone)
+  tab.visit("/")
+  tab.click("Today's parcel")
+  expect tab.address() == "/?parcel=enormous-{number}"
 }

@@ -12,9 +12,24 @@
 //       +---+---+---+---+---+
 //
 // In the picture of its lid, the grid starts at 48, 48 and each cell is 120 wide.
-import test_tabs { BrowserTab, css, wait }
+import test_tabs { BrowserTab, css, open_blank_tab, wait }
+import ./rules/grid { Cell, Edge }
+import ./rules/order { BoxSize, Order }
 
 pub const shortest_route = "left down left down right"
+
+// The sound is off, so that a test can stay in the simulated browser, which is much quicker.
+pub fn open_parcel(ordered: Order, browser: Str = "tab") -> BrowserTab {
+  tab = open_blank_tab(browser: browser)
+  tab.store(:local, "sound", "false")
+  tab.visit("/?parcel={ordered.code()}")
+  tab
+}
+
+pub fn cut_open(tab: BrowserTab) {
+  tab.click("Cut it open")
+  tab.click("Cut the tape")
+}
 
 pub fn tilt(tab: BrowserTab, directions: Str) {
   for direction in directions.words() { tab.click("Tilt {direction}") }
@@ -42,4 +57,31 @@ pub fn paths(tab: BrowserTab, class: Str) -> List<Text> {
     tab.count(css(class)),
     index => tab.attribute(css(":nth-child({index + 1} of {class})"), "d") else "",
   )
+}
+
+// The rest say where things should be on the lid of any box, without asking the page's own Plan.
+pub table cell_width(size: BoxSize) -> Int {
+  :large    => 120
+  :huge     => 96
+  :enormous => 80
+  :absurd   => 60
+}
+
+pub fn middle_of(size: BoxSize, cell: Cell) -> (Int, Int) {
+  width = cell_width(size)
+  (48 + cell.column * width + width / 2, 48 + cell.row * width + width / 2)
+}
+
+pub fn placed_in(size: BoxSize, cell: Cell) -> Text {
+  (x, y) = middle_of(size, cell)
+  "translate({x} {y}) scale({F64(cell_width(size)) / 100.0})"
+}
+
+pub fn path_along(size: BoxSize, edge: Edge) -> Text {
+  width = cell_width(size)
+  (x, y) = (48 + edge.column * width, 48 + edge.row * width)
+  match edge.orientation {
+    :horizontal => "M{x} {y}L{x + width} {y}"
+    :vertical => "M{x} {y}L{x} {y + width}"
+  }
 }

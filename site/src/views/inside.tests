@@ -1,12 +1,11 @@
-import test_tabs { BrowserTab, css, open_tab }
-import ../helpers { click_lid, paths, said, score, shortest_route, tilt }
+import test_tabs { css, open_tab }
+import ../helpers {
+  click_lid, cut_open, open_parcel, path_along, paths, placed_in, said, score, shortest_route, tilt,
+}
+import ../rules/order { Order }
+import ../rules/packer
 
 with test_tabs
-
-fn cut_open(tab: BrowserTab) {
-  tab.click("Cut it open")
-  tab.click("Cut the tape")
-}
 
 test "nothing of the inside is drawn until the tape is cut" {
   tab = open_tab("/")
@@ -83,4 +82,18 @@ test "giving up on a parcel leads on to the next" {
   cut_open(tab)
   tab.click("Next parcel")
   expect tab.address() == "/?parcel=large-2" and tab.count(css(".partition")) == 0
+}
+
+// packer.tests pins these layouts, but in native code, and the page packs in JavaScript.
+test "a link brings the pinned layout to the page" {
+  code = each("large-7236", "huge-7", "enormous-20270301", "absurd-3", "absurd-99999999")
+  ordered = Order.from_code(code) else panic("not an order")
+  packed = packer.pack(ordered)
+  tab = open_parcel(ordered)
+  expect tab.attribute(css(".marker > g"), "transform") == placed_in(ordered.size, packed.start)
+  expect tab.attribute(css(".hand-hole"), "transform")
+    == placed_in(ordered.size, packed.carton.hole)
+  cut_open(tab)
+  expect paths(tab, ".partition").sorted()
+    == packed.carton.partitions.map(edge => path_along(ordered.size, edge)).sorted()
 }
