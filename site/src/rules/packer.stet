@@ -1,5 +1,8 @@
 // The packer starts with a nearly empty carton, and fiddles with it a divider at a time. It keeps a
 // change only if the layout still passes inspection, and makes at least as good a puzzle.
+//
+// It draws only with `below`, since Stet promises that a seed gives the same numbers from that in
+// later releases. It makes no such promise for `between` or `chance`.
 import random { Rng }
 import ./carton { Carton }
 import ./grid { Cell, Direction, Edge, Grid }
@@ -35,7 +38,7 @@ fn pack_once(size: BoxSize, edit rng: Rng) -> Parcel {
 // Going round the rim reaches that from anywhere.
 fn plainest_parcel(grid: Grid, edit rng: Rng) -> Parcel {
   hole_row = if rng.below(2) == 0 { 0 } else { grid.rows - 1 }
-  hole = Cell { column: rng.between(1, grid.columns - 2), row: hole_row }
+  hole = Cell { column: 1 + rng.below(grid.columns - 2), row: hole_row }
   backstop = hole.edge(if rng.below(2) == 0 { :left } else { :right })
   start = inner_cell(grid, edit rng)
   inspect(Carton { grid, partitions: Set.of([backstop]), hole }, start)
@@ -43,7 +46,7 @@ fn plainest_parcel(grid: Grid, edit rng: Rng) -> Parcel {
 }
 
 fn inner_cell(grid: Grid, edit rng: Rng) -> Cell {
-  Cell { column: rng.between(1, grid.columns - 2), row: rng.between(1, grid.rows - 2) }
+  Cell { column: 1 + rng.below(grid.columns - 2), row: 1 + rng.below(grid.rows - 2) }
 }
 
 // Moves the battery or a divider, and returns none if that fails inspection.
@@ -68,7 +71,7 @@ fn rearranged(take carton: Carton, edit rng: Rng) -> Carton {
     return carton
   }
 
-  for edge in [first, first.continuation()][..rng.between(1, 2)] {
+  for edge in [first, first.continuation()][..1 + rng.below(2)] {
     if carton.grid.is_inner(edge) { carton.partitions.add(edge) }
   }
 
