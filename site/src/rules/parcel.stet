@@ -47,6 +47,10 @@ pub spec fn follow(carton: Carton, from: Cell, tilts: [Direction]) -> Cell {
   if place == carton.hole or not carton.grid.has(place) { place } else { carton.slide(place, last) }
 }
 
+pub spec fn Parcel.is_won_by(self, tilts: [Direction]) -> Bool {
+  follow(@carton, @start, tilts) == @carton.hole
+}
+
 pub fn Parcel.shortest_route(self, from: Cell) -> List<Direction> {
   require @distances.has(from)
   claim follow(@carton, from, result) == @carton.hole
