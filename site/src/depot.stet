@@ -24,7 +24,7 @@ pub live begun = @saved.all.keys()
 
 pub fn link(to: Order) -> Href { "?parcel={to.code()}" }
 
-pub fn progress_on(wanted: Order) -> Progress { @saved.all.get(wanted.code()) else Progress {} }
+pub fn progress_on(wanted: Order) -> Progress { @saved.all.get(wanted.code()) else Progress() }
 
 pub fn first_unfinished(size: BoxSize) -> Order {
   var next = Order { size, number: 1 }

@@ -61,3 +61,21 @@ test "today's parcel is the one for the player's own date" {
   tab.click("Today's parcel")
   expect tab.address() == "/?parcel=enormous-{number}"
 }
+
+test "a game that the first release saved is still read" {
+  wall = `{"column":2,"row":1,"orientation":"vertical"}`
+  track = `{"column":3,"row":1,"orientation":"vertical"}`
+  tab = open_tab("/")
+  tab.store_file(
+    "parcels/large-1",
+    """
+      \{"tilts":["left"],"best":\{"tilts":7,"par":5\},"penciled":[{wall}],
+      "findings":\{"crossed":[{track}],"bumped":[{wall}]\},"is_open":false\}
+      """.bytes,
+  )
+  tab.reload()
+  tab.click("Walls too")
+  expect score(tab) == ["1", "5", "7"]
+  expect [".penciled", ".track", ".bumped", ".partition"].map(it => tab.count(css(it)))
+    == [1, 1, 1, 0]
+}

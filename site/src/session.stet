@@ -59,7 +59,7 @@ pub action ask_to_cut_open() {
     accept: "Cut the tape",
     decline: "Keep it sealed",
   )
-  if is_sure { depot.change(it => it.is_open = true) }
+  if is_sure { depot.change(it => it.cut_open()) }
 }
 
 pub fn draw(line: Stroke) {
@@ -80,10 +80,7 @@ pub fn move_ring(direction: Direction) {
   @ringed = if @parcel.carton.grid.has(next) { next } else { @pencil_cell }
 }
 
-// The map is marked when the box is opened, so it can't be improved afterward.
-fn pencil(edges: [Edge]) {
-  if not @notes.is_open { depot.change(it => it.pencil(edges)) }
-}
+fn pencil(edges: [Edge]) { depot.change(it => it.pencil(edges)) }
 
 fn make_noise() {
   if @game.last_move is some(move) { sound.slide(move) }

@@ -8,12 +8,38 @@ import ./parcel { Parcel }
 // The best that the player has done on a parcel.
 pub data Record is Json { tilts: Size, par: Size }
 
-pub data Progress is Json {
-  tilts: List<Direction> = [],
-  best: Record? = none,
-  penciled: Set<Edge> = Set(),
-  findings: Findings = Findings {},
-  is_open: Bool = false,
+// Other files can't write the fields, so the claims below cover every way to change one.
+pub type Progress {
+  pub readonly tilts: List<Direction> = [],
+  pub readonly best: Record? = none,
+  pub readonly penciled: Set<Edge> = Set(),
+  pub readonly findings: Findings = Findings {},
+  pub readonly is_open: Bool = false,
+}
+  // A record is never lost or made worse, and only a tilt can set one.
+  claim every pub method {
+    if old @best is some(earlier) { @best is some(later) and later.tilts <= earlier.tilts }
+  }
+  claim every pub method except [tilt] { @best == old @best }
+  // An open box stays open, and takes no more records or pencil marks.
+  claim every pub method {
+    if old @is_open {
+      @is_open and @best == old @best and identical(@penciled, old @penciled)
+    }
+  }
+  // Only the pencil changes the player's marks, and only a tilt changes the page's.
+  claim every pub method except [pencil] { identical(@penciled, old @penciled) }
+  claim every pub method except [tilt] { identical(@findings, old @findings) }
+
+pub Progress is Json
+
+pub fn Progress.new() -> Progress {
+  claim result.tilts.is_empty() and result.best is none and not result.is_open
+  claim result.penciled.is_empty()
+    and result.findings.crossed.is_empty()
+    and result.findings.bumped.is_empty()
+
+  Progress {}
 }
 
 pub fn Record.stars(self) -> Int {
@@ -22,12 +48,6 @@ pub fn Record.stars(self) -> Int {
 
 // Does nothing if the battery is already out.
 pub fn Progress.tilt(edit self, parcel: Parcel, direction: Direction) {
-  // A record is never lost or made worse.
-  claim if old @best is some(earlier) { @best is some(later) and later.tilts <= earlier.tilts }
-
-  // Only a sealed box can set one.
-  claim if old @is_open { @best == old @best }
-
   // The page never marks a wall that isn't there, or a track through one that is.
   claim if (old @findings).are_true_of(parcel.carton) { @findings.are_true_of(parcel.carton) }
 
@@ -49,10 +69,34 @@ fn Progress.keep_if_best(edit self, record: Record) {
 }
 
 // Puts the battery back where it was packed.
-pub fn Progress.start_over(edit self) { @tilts.clear() }
+pub fn Progress.start_over(edit self) {
+  claim identical(self, Progress { ..old self, tilts: [] })
+
+  @tilts.clear()
+}
+
+pub fn Progress.cut_open(edit self) {
+  claim identical(self, Progress { ..old self, is_open: true })
+
+  @is_open = true
+}
 
 // Pencils in these walls, or rubs them out if they're all there already.
 pub fn Progress.pencil(edit self, edges: [Edge]) {
+  claim identical(self, Progress { ..old self, penciled: @penciled })
+  claim if not @is_open {
+    every edge: Edge {
+      @penciled.has(edge)
+        == if edges.has(edge) {
+          any other in edges { not (old @penciled).has(other) }
+        } else {
+          (old @penciled).has(edge)
+        }
+    }
+  }
+
+  // The map is marked when the box is opened, so it can't be improved afterward.
+  if @is_open { return }
   is_erasing = edges.all(edge => @penciled.has(edge))
   for edge in edges {
     if is_erasing { @penciled.swap_remove(edge) } else { @penciled.add(edge) }

@@ -7,7 +7,7 @@ fn play(edit progress: Progress, tilts: [Direction]) {
 expect [5, 6, 10, 11].map(tilts => Record { tilts, par: 5 }.stars()) == [3, 2, 2, 1]
 
 test "the record is the fewest tilts of any finished try" {
-  var progress = Progress {}
+  var progress = Progress()
   play(edit progress, [:left, :up, :right])
   expect progress.best is none
   play(edit progress, [:down, :down])

@@ -1,6 +1,7 @@
 import test_tabs { css, open_tab }
 import ../helpers {
-  click_lid, cut_open, open_parcel, path_along, paths, placed_in, said, score, shortest_route, tilt,
+  click_lid, cut_open, open_parcel, path_along, paths, pencil_marks, placed_in, said, score,
+  shortest_route, tilt,
 }
 import ../rules/order { Order }
 import ../rules/packer
@@ -96,4 +97,13 @@ test "a link brings the pinned layout to the page" {
   cut_open(tab)
   expect paths(tab, ".partition").sorted()
     == packed.carton.partitions.map(edge => path_along(ordered.size, edge)).sorted()
+}
+
+test "an open box takes no marks from the keys, and shows no ring" {
+  tab = open_parcel(Order { size: :large, number: 1 })
+  for key in ["shift+up", "j"] { tab.press(key) }
+  expect tab.is_visible(css(".ring"))
+  cut_open(tab)
+  for key in ["shift+left", "l", "shift+up"] { tab.press(key) }
+  expect pencil_marks(tab) == "Pencil marks: above D2" and not tab.is_visible(css(".ring"))
 }
