@@ -3,7 +3,7 @@ import json { Json }
 import ./findings { Findings }
 import ./game { Game }
 import ./grid { Direction, Edge }
-import ./parcel { Parcel }
+import ./parcel { Parcel, no_traps_and_no_shortcuts }
 
 // The best that the player has done on a parcel.
 pub data Record is Json { tilts: Size, par: Size }
@@ -43,11 +43,33 @@ pub fn Progress.new() -> Progress {
 }
 
 pub fn Record.stars(self) -> Int {
+  claim 1 <= result <= 3
+  claim (result == 3) == (@tilts <= @par) and (result == 1) == (@tilts > 2 * @par)
+
   if @tilts <= @par { 3 } else if @tilts <= 2 * @par { 2 } else { 1 }
 }
 
 // Does nothing if the battery is already out.
 pub fn Progress.tilt(edit self, parcel: Parcel, direction: Direction) {
+  spec was_out = parcel.is_won_by(old @tilts)
+  spec tried = old @tilts + [direction]
+  claim if was_out { identical(self, old self) } else { @tilts == tried }
+
+  // A record is set just when this tilt ends the best try so far in a sealed box. It's that try's
+  // length, and so is never below par.
+  spec wins_sealed = not was_out and parcel.is_won_by(tried) and not old @is_open
+  spec is_shortest = if old @best is some(earlier) { tried.size < earlier.tilts }
+  claim if wins_sealed and is_shortest {
+    @best is some(record) and record.tilts == @tilts.size and record.par == parcel.par()
+  } else {
+    @best == old @best
+  }
+
+  claim if @best != old @best { @best is some(record) and record.tilts >= record.par }
+
+  // A tilt opens the box only by making par.
+  claim @is_open == (old @is_open or (wins_sealed and is_shortest and @tilts.size == parcel.par()))
+
   // The page never marks a wall that isn't there, or a track through one that is.
   claim if (old @findings).are_true_of(parcel.carton) { @findings.are_true_of(parcel.carton) }
 
@@ -56,6 +78,7 @@ pub fn Progress.tilt(edit self, parcel: Parcel, direction: Direction) {
   @tilts = game.tilts
   @findings.learn(parcel.carton.grid, move)
   if game.is_won() and not @is_open {
+    proof no_traps_and_no_shortcuts(parcel, @tilts)
     @keep_if_best(Record { tilts: @tilts.size, par: parcel.par() })
   }
 }
