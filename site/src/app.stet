@@ -3,9 +3,15 @@ import widgets/toasts
 import widgets/tooltips
 import ./depot
 import ./keyboard
+import ./rules/progress { Progress }
+import ./session
 import ./views/masthead { Masthead }
 import ./views/slip { Slip }
 import ./views/stage { Stage }
+
+// No handler, even one that's added later, blanks a saved game or has its own way to cut a box open.
+claim never uses Progress.new except [depot.progress_on]
+claim never uses Progress.cut_open except [session.ask_to_cut_open]
 
 view Page() {
   <div class="page light" on.keydown={keyboard.press(event)}>
