@@ -1,9 +1,9 @@
 // All that's remembered about one parcel. The layout isn't here, since its order brings that again.
 import json { Json }
 import ./findings { Findings }
-import ./game { Game }
+import ./game { Game, Move }
 import ./grid { Direction, Edge }
-import ./parcel { Parcel, no_traps_and_no_shortcuts }
+import ./parcel { Parcel, follow, no_traps_and_no_shortcuts }
 
 // The best that the player has done on a parcel.
 pub data Record is Json { tilts: Size, par: Size }
@@ -69,6 +69,13 @@ pub fn Progress.tilt(edit self, parcel: Parcel, direction: Direction) {
 
   // A tilt opens the box only by making par.
   claim @is_open == (old @is_open or (wins_sealed and is_shortest and @tilts.size == parcel.par()))
+
+  // The page notes just what the battery met on this tilt.
+  spec from = follow(parcel.carton, parcel.start, old @tilts)
+  spec to = follow(parcel.carton, parcel.start, tried)
+  claim if not was_out {
+    @findings.add_just(Move { direction, from, to }, old @findings, parcel.carton.grid)
+  }
 
   // The page never marks a wall that isn't there, or a track through one that is.
   claim if (old @findings).are_true_of(parcel.carton) { @findings.are_true_of(parcel.carton) }
