@@ -39,7 +39,8 @@ fn edges_crossed(move: Move) -> List<Edge> {
   var edges = List<Edge>()
   for column in min(from.column, to.column)..max(from.column, to.column) {
     invariant every edge: Edge {
-      edges.has(edge) == (separates(edge, from, to) and edge.orientation == :vertical and edge.column <= column)
+      edges.has(edge)
+        == (separates(edge, from, to) and edge.orientation == :vertical and edge.column <= column)
     }
 
     edges.push(Edge { column: column + 1, row: from.row, orientation: :vertical })
@@ -47,7 +48,8 @@ fn edges_crossed(move: Move) -> List<Edge> {
 
   for row in min(from.row, to.row)..max(from.row, to.row) {
     invariant every edge: Edge {
-      edges.has(edge) == (separates(edge, from, to) and (edge.orientation == :vertical or edge.row <= row))
+      edges.has(edge)
+        == (separates(edge, from, to) and (edge.orientation == :vertical or edge.row <= row))
     }
 
     edges.push(Edge { column: from.column, row: row + 1, orientation: :horizontal })

@@ -1,5 +1,6 @@
 // One try at a parcel, from where the battery was packed.
 import ./grid { Cell, Direction }
+import ./order { BoxSize }
 import ./parcel { Parcel, follow }
 import ./scales { Readings }
 
@@ -63,6 +64,9 @@ pub fn Game.tilt(edit self, direction: Direction) -> Move? {
 
 pub fn Game.readings(self) -> Readings {
   claim scales.locate(@parcel.carton.grid, result) == @battery
+  claim every size: BoxSize {
+    if @parcel.carton.grid == size.grid() { result.are_accurate(size.grid(), @battery) }
+  }
 
   scales.weigh(@parcel.carton.grid, @battery)
 }

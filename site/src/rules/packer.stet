@@ -13,6 +13,8 @@ const changes_to_try = 400
 const most_cartons_to_try = 6
 
 pub fn pack(order: Order) -> Parcel {
+  claim result.carton.grid == order.size.grid()
+
   var rng = random.stream(order.number, Int(order.size))
 
   // Now and then the fiddling gets stuck on a layout that's too easy, and it's best to start over.
@@ -25,6 +27,8 @@ pub fn pack(order: Order) -> Parcel {
 }
 
 fn pack_once(size: BoxSize, edit rng: Rng) -> Parcel {
+  claim result.carton.grid == size.grid()
+
   var best = plainest_parcel(size.grid(), edit rng)
   for _ in 0..changes_to_try {
     candidate = variation(best, edit rng) else continue

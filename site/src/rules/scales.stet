@@ -1,5 +1,6 @@
 // The four scales. They were zeroed under the empty carton, so they weigh only the battery.
 import ./grid { Cell, Grid, Span }
+import ./order { BoxSize }
 
 pub const battery_grams = 24
 
@@ -30,6 +31,11 @@ pub fn weigh(grid: Grid, battery: Cell) -> Readings {
   require grid.has(battery)
   claim result.right_pair() == far_share(battery.column, grid.columns)
   claim result.bottom_pair() == far_share(battery.row, grid.rows)
+
+  // This holds for the game's sizes, but not for every grid. At 24 by 8, a dial can be 1.3 g out.
+  claim every size: BoxSize {
+    if grid == size.grid() { result.are_accurate(grid, battery) }
+  }
 
   right = far_share(battery.column, grid.columns)
   bottom = far_share(battery.row, grid.rows)
@@ -62,4 +68,23 @@ fn index_bearing(grams: Int, span: Span) -> Int? {
 pub proof fn the_scales_give_the_battery_away(grid: Grid, battery: Cell) {
   require grid.has(battery)
   claim locate(grid, weigh(grid, battery)) == battery
+}
+
+// Whether every dial is less than a gram from its true share. Lines through the middle of the
+// battery cut the floor in four, and a corner's share goes by the area of the part across from it.
+pub spec fn Readings.are_accurate(self, grid: Grid, battery: Cell) -> Bool {
+  // The battery's distance from each side, in half cells.
+  left = 2 * battery.column + 1
+  right = 2 * grid.columns - left
+  top = 2 * battery.row + 1
+  bottom = 2 * grid.rows - top
+  floor = 4 * grid.columns * grid.rows
+  is_near_share(@top_left, right * bottom, floor)
+    and is_near_share(@top_right, left * bottom, floor)
+    and is_near_share(@bottom_left, right * top, floor)
+    and is_near_share(@bottom_right, left * top, floor)
+}
+
+spec fn is_near_share(grams: Int, part: Int, whole: Int) -> Bool {
+  (grams - 1) * whole < battery_grams * part < (grams + 1) * whole
 }
