@@ -51,3 +51,24 @@ table beyond(direction: Direction) -> Str {
   :down  => "below it"
   :left  => "on its left"
 }
+
+// The two games may have any partitions, so the words can't give one away.
+pub proof fn says_only_what_the_battery_met(one: Game, other: Game, help: Assistance) {
+  require one.parcel.carton.grid == other.parcel.carton.grid
+  require one.parcel.carton.hole == other.parcel.carton.hole
+  require one.battery == other.battery and one.last_move == other.last_move
+  claim describe(one, help, false) == describe(other, help, false)
+}
+
+// With nothing marked, the two batteries may be anywhere. All that's told is whether one moved, and
+// whether it's out.
+pub proof fn leaves_the_cell_to_the_scales(one: Game, other: Game) {
+  require one.parcel.carton.hole == other.parcel.carton.hole and one.is_won() == other.is_won()
+  require heard(one) == heard(other)
+  claim describe(one, :scales_only, false) == describe(other, :scales_only, false)
+}
+
+// The last tilt, and whether anything moved.
+spec fn heard(game: Game) -> (Direction, Bool)? {
+  game.last_move.map(move => (move.direction, move.from != move.to))
+}
