@@ -85,3 +85,12 @@ pub fn path_along(size: BoxSize, edge: Edge) -> Text {
     :vertical => "M{x} {y}L{x} {y + width}"
   }
 }
+
+// From the middle of the cell on one side of the edge to the middle of the one on the other.
+pub fn path_across(size: BoxSize, edge: Edge) -> Text {
+  (x, y) = middle_of(size, Cell { column: edge.column, row: edge.row })
+  match edge.orientation {
+    :horizontal => "M{x} {y - cell_width(size)}L{x} {y}"
+    :vertical => "M{x - cell_width(size)} {y}L{x} {y}"
+  }
+}
