@@ -1,5 +1,6 @@
 import test_tabs { BrowserTab, css, open_tab }
-import ./helpers { pencil_marks, score, shortest_route }
+import ./helpers { open_parcel, pencil_marks, score, shortest_route }
+import ./rules/order { Order }
 
 with test_tabs
 
@@ -43,4 +44,10 @@ test "the keys do nothing behind a dialog" {
   expect tab.count(css("dialog")) == 1
   press_each(tab, "left escape down")
   expect score(tab)[0] == "1" and tab.count(css("dialog, .partition")) == 0
+}
+
+test "the ring stops at the far corner of the largest box, whose sides can't be penciled" {
+  tab = open_parcel(Order { size: :absurd, number: 1 })
+  press_each(tab, "l k ".repeat(12) + "shift+right shift+down shift+left shift+up")
+  expect pencil_marks(tab) == "Pencil marks: left of L8, above L8"
 }

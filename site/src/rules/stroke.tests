@@ -1,3 +1,4 @@
+import ./grid { Direction, Span }
 import ./samples { at }
 
 const floor = Grid { columns: 4, rows: 3 }
@@ -27,4 +28,47 @@ test "a crooked stroke that overshoots is straightened and trimmed, either way r
 test "the sides of the box can't be penciled, and nor can the floor beyond" {
   expect line(0.0, 0.0, 4.0, 0.0).edges(floor).is_empty()
   expect line(3.0, 1.0, 900.0, 1.0).edges(floor) == [at("D2").edge(:up)]
+}
+
+// How far a hand is off, in hundredths of a cell.
+type Shake = Int where -19 <= it <= 19
+
+fn near(position: F64, shake: Shake) -> F64 { position + F64(shake) / 100.0 }
+
+test "on any grid, a tap picks the side or the cell that it's near" (
+  grid: Grid,
+  column: u8,
+  row: u8,
+  side: Direction,
+  across: Shake,
+  down: Shake,
+) {
+  cell = Cell { column: Int(column) % grid.columns, row: Int(row) % grid.rows }
+  (x, y) = (near(F64(cell.column) + 0.5, across), near(F64(cell.row) + 0.5, down))
+  expect line(x, y, x, y).tapped_cell(grid) == cell and line(x, y, x, y).edges(grid).is_empty()
+
+  (side_x, side_y) = (x + F64(side.dx) / 2.0, y + F64(side.dy) / 2.0)
+  tap = line(side_x, side_y, side_x, side_y)
+  expect tap.tapped_cell(grid) is none
+  expect tap.edges(grid) == [cell.edge(side)].filter(_ => grid.has(cell.neighbor(side)))
+}
+
+test "on any grid, a stroke from one crossing to another picks the lines between" (
+  span: Span,
+  lane: u8,
+  from: u8,
+  to: u8,
+  shakes: [Shake; 4],
+) {
+  grid = Grid { columns: span, rows: span }
+  (at_line, start, end) = (Int(lane) % (span + 1), Int(from) % (span + 1), Int(to) % (span + 1))
+  if start == end { return }
+  (a, b) = (near(F64(start), shakes[0]), near(F64(end), shakes[1]))
+  (c, d) = (near(F64(at_line), shakes[2]), near(F64(at_line), shakes[3]))
+  count = if 0 < at_line < span { (end - start).abs() } else { 0 }
+  passed = List.filled_by(count, index => min(start, end) + index)
+  expect line(a, c, b, d).edges(grid)
+    == passed.map(column => Cell { column, row: at_line }.edge(:up))
+  expect line(c, a, d, b).edges(grid)
+    == passed.map(row => Cell { column: at_line, row }.edge(:left))
 }

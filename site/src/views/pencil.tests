@@ -1,5 +1,7 @@
 import test_tabs { css, open_blank_tab, open_tab }
-import ../helpers { click_lid, pencil_marks, tilt }
+import ../helpers { cell_width, click_lid, open_parcel, pencil_marks, placed_in, tilt }
+import ../rules/grid { Cell }
+import ../rules/order { BoxSize, Order }
 
 with test_tabs
 
@@ -57,4 +59,29 @@ test "a second finger doesn't take over a stroke" {
   tab.finger_up(finger: 2)
   tab.finger_up()
   expect pencil_marks(tab) == "Pencil marks: above B3"
+}
+
+// A mistake in scaling is largest in the corner that's farthest from A1.
+test "the pencil reaches the far corner of each bigger box, on a desk or a phone" {
+  (size, corner, before_it) =
+    each((BoxSize.huge, "G5", "F5"), (BoxSize.enormous, "I6", "H6"), (BoxSize.absurd, "L8", "K8"))
+  tab = open_parcel(Order { size, number: 1 })
+  tab.resize(each(1280, 390), 800)
+  expect tab.bounding_box(css("#pencil")) == tab.bounding_box(css("svg:has(> .border)"))
+
+  cell = F64(cell_width(size))
+  (right, bottom) = (48.0 + F64(size.columns) * cell, 528.0)
+  click_lid(tab, right - cell, bottom - 0.5 * cell)
+  click_lid(tab, right - 0.5 * cell, bottom - 0.5 * cell)
+  tab.point_at(css("#pencil"), right - 2.0 * cell, bottom - cell)
+  tab.pointer_down()
+  tab.point_at(css("#pencil"), right + 20.0, bottom - 0.8 * cell)
+  tab.pointer_up()
+
+  expect pencil_marks(tab) == "Pencil marks: left of {corner}, above {before_it}, above {corner}"
+  expect tab.attribute(css(".ring"), "transform")
+    == placed_in(size, Cell { column: size.columns - 1, row: size.rows - 1 })
+  first = tab.attribute(css(".penciled:first-child"), "d") else ""
+  x = (right - cell).to_fixed(0)
+  expect first.starts_with("M{x} {(bottom - cell).to_fixed(0)}Q") and first.contains(" {x} 528Q")
 }
