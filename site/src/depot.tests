@@ -1,5 +1,5 @@
 import test_tabs { BrowserTab, css, open_blank_tab, open_tab, wait }
-import ./helpers { click_lid, score, shortest_route, tilt }
+import ./helpers { click_lid, cut_open, open_parcel, pencil_marks, score, shortest_route, tilt }
 
 with test_tabs
 
@@ -78,4 +78,23 @@ test "a game that the first release saved is still read" {
   expect score(tab) == ["1", "5", "7"]
   expect [".penciled", ".track", ".bumped", ".partition"].map(it => tab.count(css(it)))
     == [1, 1, 1, 0]
+}
+
+test "three tabs that play one parcel with no pause keep each other's record, map and open box" {
+  tabs = List.filled_by(3, _ => open_parcel(first_order))
+  if each(false, true) { tabs[1].hide() }
+  tabs[0].press("shift+up")
+  for turn, direction in "up {shortest_route}".words().list() {
+    tabs[turn % 2 * 2].press(direction)
+  }
+
+  tabs[1].show()
+  tabs[1].press("r")
+  cut_open(tabs[2])
+  tabs[0].press("shift+left")
+  tabs[1].press("left")
+  for tab in tabs {
+    expect score(tab) == ["1", "5", "6"] and tab.count(css(".partition")) == 7
+    expect pencil_marks(tab) == "Pencil marks: above D2"
+  }
 }
