@@ -69,6 +69,8 @@ pub fn Edge.continuation(self) -> Edge {
 
 // Whether the edge has a cell on both sides, so that a partition could stand there.
 pub fn Grid.is_inner(self, edge: Edge) -> Bool {
+  claim result == (@has(Cell { column: edge.column, row: edge.row }) and @has(edge.cells().0))
+
   match edge.orientation {
     :horizontal => 0 <= edge.column < @columns and 0 < edge.row < @rows
     :vertical => 0 < edge.column < @columns and 0 <= edge.row < @rows

@@ -136,6 +136,7 @@ test "a parcel keeps its layout when the packer has to start over" {
     ("large-19", 1, "c49af741bf73"),
     ("large-1019", 2, "def05aab510e"),
     ("large-7236", 3, "03eb6019f7d1"),
+    ("large-10245459", 4, "3952252f450d"),
     ("huge-43", 1, "083f1e9a30fc"),
     ("enormous-633", 2, "6e9368974630"),
     ("enormous-20270503", 1, "50cee892d384"),

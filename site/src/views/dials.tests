@@ -1,7 +1,6 @@
 import test_tabs { BrowserTab, css }
 import ../helpers { dials, middle_of, open_parcel, placed_in }
 import ../rules/game { shortest_moves }
-import ../rules/grid { Cell }
 import ../rules/order { BoxSize, Order }
 import ../rules/packer
 

@@ -3,7 +3,7 @@ import ../helpers {
   click_lid, cut_open, open_parcel, path_along, paths, pencil_marks, placed_in, said, score,
   shortest_route, tilt,
 }
-import ../rules/order { Order }
+import ../rules/order { BoxSize, Order }
 import ../rules/packer
 
 with test_tabs
@@ -106,4 +106,26 @@ test "an open box takes no marks from the keys, and shows no ring" {
   cut_open(tab)
   for key in ["shift+left", "l", "shift+up"] { tab.press(key) }
   expect pencil_marks(tab) == "Pencil marks: above D2" and not tab.is_visible(css(".ring"))
+}
+
+test "in an open box of any size, the battery follows the arrows out in par" {
+  tab = open_parcel(Order { size: each(BoxSize.huge, :enormous, :absurd), number: 4 })
+  cut_open(tab)
+  route = tab.texts(css(".route li"))
+  expect "{route.size}" == score(tab)[1] and tab.count(css(".leg")) == route.size
+  for index, arrow in route {
+    (key, heading) = match arrow {
+      "↑" => ("up", -90)
+      "→" => ("right", 0)
+      "↓" => ("down", 90)
+      else => ("left", 180)
+    }
+
+    battery = tab.attribute(css("svg > g:has(> .sliding > .battery)"), "transform") else ""
+    expect tab.attribute(css(".leg", text: "{index + 1}"), "transform")
+      == "{battery} rotate({heading})"
+    tab.press(key)
+  }
+
+  expect tab.count(css(".celebration")) == 1
 }
