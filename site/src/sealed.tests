@@ -115,7 +115,7 @@ test "with nothing marked, a box looks the same wherever its battery is" {
   ordered = Order { size, number: 3 }
   packed = packer.pack(ordered)
   tab.visit("/?parcel={ordered.code()}")
-  _ = wander(tab, packed, random_tilts(20, Int(size)))
+  notes = wander(tab, packed, random_tilts(20, Int(size)))
   expect read_back(tab, changing_parts(:scales_only)) == untouched
 
   // The one battery that's drawn can be seen only through the hand hole.
@@ -126,8 +126,11 @@ test "with nothing marked, a box looks the same wherever its battery is" {
       .join(" ")
     == "{placed_in(size, packed.carton.hole)} -40 -24 80 48"
 
+  // The words that were left out of the comparison say no more than they should.
+  expect tab.name_of(css("svg:has(> .border)")).ends_with("hole at {packed.carton.hole.name()}")
+  expect score(tab) == ["{notes.tilts.size}", "{packed.par()}", "–"]
   tab.resize(390, 800)
-  expect tab.texts(css(".caption.below")) == [said(tab)]
+  expect tab.texts(css(".caption")) == ["{notes.tilts.size} tilts par {packed.par()}", said(tab)]
 }
 
 // Each pair was found by searching for parcels with the same start, hand hole and par, and mostly
