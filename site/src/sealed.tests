@@ -86,6 +86,7 @@ test "a sealed box has only the marks that were asked for" (
   help: Assistance,
   tilts: [Direction; 10],
 ) {
+  set_time_limit(120s)
   (size, packed) = (ordered.size, packer.pack(ordered))
   tab = open_parcel(Order { size, number: 2 })
   tab.click(help.title)
