@@ -98,3 +98,21 @@ test "three tabs that play one parcel with no pause keep each other's record, ma
     expect pencil_marks(tab) == "Pencil marks: above D2"
   }
 }
+
+test "a saved game that can't be read is left alone, and the parcel can still be played" {
+  from_a_later_release = `{"tilts":["shake"],"best":{"tilts":6,"par":5}}`
+  tab = open_parcel(first_order)
+  tab.store_file("parcels/large-1", from_a_later_release.bytes)
+  tab.reload()
+  tilt(tab, "up right {shortest_route}")
+  expect tab.stored_file("parcels/large-1")?.text() == from_a_later_release
+  expect score(tab) == ["7", "5", "7"] and tab.has_text(css(".alert"), "won't be saved")
+
+  // Other parcels are saved as usual, and this one's game lasts as long as the page does.
+  tab.click("Next parcel")
+  tilt(tab, "up")
+  expect tab.count(css(".alert")) == 0 and tab.stored_file("parcels/large-2") is not none
+  tab.click("Delivery log")
+  tab.click("Large No. 1")
+  expect score(tab) == ["7", "5", "7"]
+}
