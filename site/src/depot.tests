@@ -1,5 +1,8 @@
+import json
 import test_tabs { BrowserTab, css, open_blank_tab, open_tab, wait }
 import ./helpers { click_lid, cut_open, open_parcel, pencil_marks, score, shortest_route, tilt }
+import ./rules/grid { Cell, Direction }
+import ./rules/packer
 
 with test_tabs
 
@@ -115,4 +118,57 @@ test "a saved game that can't be read is left alone, and the parcel can still be
   tab.click("Delivery log")
   tab.click("Large No. 1")
   expect score(tab) == ["7", "5", "7"]
+}
+
+type Damage = intact | cut_short(at: u16) | byte_changed(at: u16, to: u8)
+type Play = tilt(Direction) | pencil(Direction) | start_over | cut_open
+
+// Large No. 1, with a record, a pencil mark and a second try under way.
+fn damaged_save(damage: Damage) -> List<u8> {
+  packed = packer.pack(first_order)
+  var notes = Progress()
+  notes.pencil([Cell { column: 2, row: 1 }.edge(:left)])
+  for direction in [Direction.up, :left, :down, :left, :down, :right] {
+    notes.tilt(packed, direction)
+  }
+
+  notes.start_over()
+  notes.tilt(packed, :up)
+  var bytes = json.encode(notes).into_bytes()
+  match damage {
+    :intact => {}
+    :cut_short(at) => bytes.truncate(Int(at) % bytes.size)
+    :byte_changed(at, to) => bytes[Int(at) % bytes.size] = to
+  }
+
+  bytes
+}
+
+test "the page saves over a game only if it has shown the player that game" (
+  damage: Damage,
+  plays: [Play; 3],
+) {
+  set_time_limit(120s)
+  save = damaged_save(damage)
+  tab = open_parcel(first_order)
+  tab.store_file("parcels/large-1", save)
+  tab.reload()
+  was_shown = score(tab) != ["0", "5", "–"]
+  for play in plays {
+    match play {
+      :tilt(direction) => tab.press(direction.name)
+      :pencil(side) => tab.press("shift+{side.name}")
+      :start_over => tab.press("r")
+      :cut_open => if tab.is_enabled("Cut it open") { cut_open(tab) }
+    }
+  }
+
+  if was_shown {
+    played = tab.screen()
+    tab.reload()
+    expect tab.screen() == played and tab.count(css(".alert")) == 0
+  } else {
+    expect tab.stored_file("parcels/large-1")?.body == save
+    expect tab.has_text(css(".alert"), "won't be saved")
+  }
 }
