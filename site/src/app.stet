@@ -19,6 +19,12 @@ view Page() {
     if depot.is_link_broken {
       <p class="alert warning">"The parcel in that link got lost in the mail. Here's another."</p>
     }
+    if depot.is_save_unread {
+      <p class="alert warning" role="alert">
+        "This parcel's saved game couldn't be read, so it's been left alone. "
+        "You can still play, but this game won't be saved."
+      </p>
+    }
     <main><Stage/><Slip/></main>
     <dialog.ConfirmDialog/>
     <toasts.ToastList/>

@@ -9,6 +9,9 @@ const first_order = Order { size: :large, number: 1 }
 live saved = storage.records<Progress>("parcels")
 live last_played = storage.slot("last-played", "")
 
+// Games that stand in for saved ones that couldn't be read. They last as long as the page does.
+var stand_ins = Map<Text, Progress>()
+
 // This is read only once, so that play in another tab doesn't swap the parcel in this one.
 var resumed = Order.from_code(@last_played.value) else first_order
 
@@ -17,14 +20,21 @@ live linked = Order.from_code(router.query("parcel") else @resumed.code())
 pub live is_link_broken = @linked is none
 pub live current = @linked else @resumed
 
+// Whether saving this parcel's game might replace one that the player hasn't been shown. A stand-in
+// is never saved, even if a later read works.
+pub live is_save_unread =
+  @saved.is_unavailable or @saved.unreadable.has(@current.code()) or @stand_ins.has(@current.code())
+
 // Every parcel that has been played, from the smallest up.
-pub live begun = @saved.all.keys()
+pub live begun = (@saved.all.keys() + @stand_ins.keys().filter(code => not @saved.all.has(code)))
   .filter_map(code => Order.from_code(code))
   .sorted_by(it => (Int(it.size), it.number))
 
 pub fn link(to: Order) -> Href { "?parcel={to.code()}" }
 
-pub fn progress_on(wanted: Order) -> Progress { @saved.all.get(wanted.code()) else Progress() }
+pub fn progress_on(wanted: Order) -> Progress {
+  @stand_ins.get(wanted.code()) else @saved.all.get(wanted.code()) else Progress()
+}
 
 pub fn first_unfinished(size: BoxSize) -> Order {
   var next = Order { size, number: 1 }
@@ -38,6 +48,11 @@ pub fn change(make_change: fn(edit Progress)) {
   var changed = progress_on(@current)
   make_change(edit changed)
   if changed == progress_on(@current) { return }
-  @saved.set(@current.code(), changed)
+  if @is_save_unread {
+    @stand_ins[@current.code()] = changed
+  } else {
+    @saved.set(@current.code(), changed)
+  }
+
   @last_played.set(@current.code())
 }
