@@ -172,3 +172,17 @@ test "the page saves over a game only if it has shown the player that game" (
     expect tab.has_text(css(".alert"), "won't be saved")
   }
 }
+
+test "a save with a mark off the lid, or a record below par, counts as unreadable" {
+  save = each(
+    `{"penciled":[{"column":-2,"row":1,"orientation":"vertical"}]}`,
+    `{"best":{"tilts":1,"par":5}}`,
+  )
+  tab = open_parcel(first_order)
+  tab.store_file("parcels/large-1", save.bytes)
+  tab.reload()
+  tab.press("shift+up")
+  expect score(tab) == ["0", "5", "–"] and pencil_marks(tab) == "Pencil marks: above D2"
+  expect tab.stored_file("parcels/large-1")?.text() == save
+  expect tab.has_text(css(".alert"), "won't be saved")
+}
