@@ -1,7 +1,7 @@
 import json
 import test_tabs { BrowserTab, css, open_blank_tab, open_tab, wait }
 import ./helpers { click_lid, cut_open, open_parcel, pencil_marks, score, shortest_route, tilt }
-import ./rules/grid { Cell, Direction }
+import ./rules/grid { Cell, Direction, Edge, Orientation }
 import ./rules/packer
 
 with test_tabs
@@ -185,4 +185,29 @@ test "a save with a mark off the lid, or a record below par, counts as unreadabl
   expect score(tab) == ["0", "5", "–"] and pencil_marks(tab) == "Pencil marks: above D2"
   expect tab.stored_file("parcels/large-1")?.text() == save
   expect tab.has_text(css(".alert"), "won't be saved")
+}
+
+type Line = Int where -1 <= it <= 6
+
+test "a saved mark of any kind is drawn if it's inside its box, and refused if it isn't" (
+  column: Line,
+  row: Line,
+  orientation: Orientation,
+  kind: u8,
+) {
+  set_time_limit(120s)
+  mark = json.encode(Edge { column, row, orientation })
+  save = match kind % 3 {
+    0 => "\{\"penciled\":[{mark}]\}"
+    1 => "\{\"findings\":\{\"crossed\":[{mark}]\}\}"
+    else => "\{\"findings\":\{\"bumped\":[{mark}]\}\}"
+  }
+
+  tab = open_parcel(first_order)
+  tab.click("Walls too")
+  tab.store_file("parcels/large-1", save.bytes)
+  is_inside =
+    0 <= column < 5 and 0 <= row < 4 and (if orientation == :vertical { column } else { row }) > 0
+  expect (tab.count(css(".penciled, .track, .bumped")), tab.count(css(".alert")))
+    == if is_inside { (1, 0) } else { (0, 1) }
 }
