@@ -23,7 +23,7 @@ pub live current = @linked else @resumed
 // Whether saving this parcel's game might replace one that the player hasn't been shown. A stand-in
 // is never saved, even if a later read works.
 pub live is_save_unread =
-  @saved.is_unavailable or @saved.unreadable.has(@current.code()) or @stand_ins.has(@current.code())
+  @saved.is_unavailable or is_damaged(@current) or @stand_ins.has(@current.code())
 
 // Every parcel that has been played, from the smallest up.
 pub live begun = (@saved.all.keys() + @stand_ins.keys().filter(code => not @saved.all.has(code)))
@@ -33,7 +33,16 @@ pub live begun = (@saved.all.keys() + @stand_ins.keys().filter(code => not @save
 pub fn link(to: Order) -> Href { "?parcel={to.code()}" }
 
 pub fn progress_on(wanted: Order) -> Progress {
-  @stand_ins.get(wanted.code()) else @saved.all.get(wanted.code()) else Progress()
+  @stand_ins.get(wanted.code()) else saved_game(wanted) else Progress()
+}
+
+fn saved_game(wanted: Order) -> Progress? {
+  if is_damaged(wanted) { none } else { @saved.all.get(wanted.code()) }
+}
+
+fn is_damaged(wanted: Order) -> Bool {
+  found = @saved.all.get(wanted.code()) else return @saved.unreadable.has(wanted.code())
+  not found.is_plausible(wanted.size.grid())
 }
 
 pub fn first_unfinished(size: BoxSize) -> Order {

@@ -2,7 +2,7 @@
 import json { Json }
 import ./findings { Findings }
 import ./game { Game, Move }
-import ./grid { Direction, Edge }
+import ./grid { Direction, Edge, Grid }
 import ./parcel { Parcel, follow, no_traps_and_no_shortcuts }
 
 // The best that the player has done on a parcel.
@@ -49,6 +49,14 @@ pub fn Record.stars(self) -> Int {
   if @tilts <= @par { 3 } else if @tilts <= 2 * @par { 2 } else { 1 }
 }
 
+// A save that has been damaged or edited may have a mark off the lid, or a record below par.
+pub fn Progress.is_plausible(self, grid: Grid) -> Bool {
+  if @best is some(record) and record.tilts < record.par { return false }
+  @penciled.all(edge => grid.is_inner(edge))
+    and @findings.crossed.all(edge => grid.is_inner(edge))
+    and @findings.bumped.all(edge => grid.is_inner(edge))
+}
+
 // Does nothing if the battery is already out.
 pub fn Progress.tilt(edit self, parcel: Parcel, direction: Direction) {
   spec was_out = parcel.is_won_by(old @tilts)
@@ -79,6 +87,9 @@ pub fn Progress.tilt(edit self, parcel: Parcel, direction: Direction) {
 
   // The page never marks a wall that isn't there, or a track through one that is.
   claim if (old @findings).are_true_of(parcel.carton) { @findings.are_true_of(parcel.carton) }
+
+  // A tilt never makes a game that the page would refuse to read back.
+  claim if (old self).is_plausible(parcel.carton.grid) { @is_plausible(parcel.carton.grid) }
 
   var game = Game.replay(parcel, @tilts)
   move = game.tilt(direction) else return
