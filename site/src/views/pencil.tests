@@ -1,4 +1,4 @@
-import test_tabs { css, open_blank_tab, open_tab }
+import test_tabs { BrowserTab, css, open_blank_tab, open_tab, wait }
 import ../helpers { cell_width, click_lid, open_parcel, pencil_marks, placed_in, tilt }
 import ../rules/grid { Cell }
 import ../rules/order { BoxSize, Order }
@@ -84,4 +84,23 @@ test "the pencil reaches the far corner of each bigger box, on a desk or a phone
   first = tab.attribute(css(".penciled:first-child"), "d") else ""
   x = (right - cell).to_fixed(0)
   expect first.starts_with("M{x} {(bottom - cell).to_fixed(0)}Q") and first.contains(" {x} 528Q")
+}
+
+// Clicks the middle of an element, wherever it's drawn just now.
+fn click_where_seen(tab: BrowserTab, target: Str) {
+  (box, page) = (tab.bounding_box(target), tab.bounding_box(css("html")))
+  tab.point_at(css("html"), box.x + box.width / 2.0 - page.x, box.y + box.height / 2.0 - page.y)
+  tab.pointer_down()
+  tab.pointer_up()
+}
+
+test "a mark can be rubbed out while the box is still leaning" {
+  tab = open_parcel(Order { size: :absurd, number: 1 })
+  click_lid(tab, 78.0, 108.0)
+  expect pencil_marks(tab) == "Pencil marks: above A2"
+  tab.press("left")
+  wait(300ms)
+  click_where_seen(tab, css(".penciled"))
+  expect tab.attribute(css(".carton"), "data-leaning") == "left"
+  expect pencil_marks(tab) == "No pencil marks"
 }
