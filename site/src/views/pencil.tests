@@ -104,3 +104,19 @@ test "a mark can be rubbed out while the box is still leaning" {
   expect tab.attribute(css(".carton"), "data-leaning") == "left"
   expect pencil_marks(tab) == "No pencil marks"
 }
+
+// The corners move the most, and the largest box has the smallest cells.
+test "whichever way the box leans, the pencil picks the line that's seen under it" {
+  set_time_limit(120s)
+  tab = open_parcel(Order { size: :absurd, number: 1 })
+  tab.resize(each(1280, 390), 800)
+  direction = each("up", "right", "down", "left")
+  for (x, y) in [(78.0, 108.0), (708.0, 78.0), (108.0, 498.0), (738.0, 468.0)] {
+    click_lid(tab, x, y)
+    tab.press(direction)
+    wait(300ms)
+    click_where_seen(tab, css(".penciled"))
+    expect tab.attribute(css(".carton"), "data-leaning") == direction
+    expect pencil_marks(tab) == "No pencil marks"
+  }
+}
