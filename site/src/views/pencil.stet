@@ -1,4 +1,5 @@
 // The player's own marks, on a clear sheet that lies over the lid and hears the pointer.
+import browser
 import ../rules/grid { Edge }
 import ../rules/stroke { Spot, Stroke }
 import ../session
@@ -65,10 +66,13 @@ pub view Pencil(plan: Plan) {
   </svg>
 }
 
+// The browser's own offsets follow the lid as it leans, which `event.x` and `event.y` don't.
 fn tap_at(plan: Plan, event: PointerEvent) -> Stroke {
+  pointer = browser.event_of(event.handle)?.as<MouseEvent>() else panic("a handler has its event")
+  sheet = pointer.target?.as<Element>() else panic("only the sheet hears the pointer")
   spot = Spot {
-    x: (event.x / event.width * plan.width() - rim) / plan.cell_size(),
-    y: (event.y / event.height * plan.height() - rim) / plan.cell_size(),
+    x: (pointer.offset_x / F64(sheet.client_width) * plan.width() - rim) / plan.cell_size(),
+    y: (pointer.offset_y / F64(sheet.client_height) * plan.height() - rim) / plan.cell_size(),
   }
 
   Stroke { from: spot, to: spot }

@@ -120,3 +120,15 @@ test "whichever way the box leans, the pencil picks the line that's seen under i
     expect pencil_marks(tab) == "No pencil marks"
   }
 }
+
+test "a stroke goes on while the page scrolls under it, and can end off the lid" {
+  tab = open_parcel(Order { size: :large, number: 1 })
+  tab.resize(800, 600)
+  wait(1s)
+  tab.point_at(css("#pencil"), 288.0, 168.0)
+  tab.pointer_down()
+  tab.scroll_by(css("#pencil"), 0.0, 40.0)
+  tab.point_at(css("#pencil"), 288.0, 700.0)
+  tab.pointer_up()
+  expect pencil_marks(tab) == "Pencil marks: left of C2, left of C3, left of C4"
+}

@@ -12,7 +12,7 @@
   padding-block: 9cqw 19cqw;
 }
 
-/* The lid faces the screen squarely, which keeps the pencil exact. Only the eye is off center. */
+/* At rest, the lid faces the screen squarely. Only the eye is off center. */
 .rig {
   position: relative;
   width: var(--lid-width);
