@@ -51,3 +51,10 @@ test "the ring stops at the far corner of the largest box, whose sides can't be 
   press_each(tab, "l k ".repeat(12) + "shift+right shift+down shift+left shift+up")
   expect pencil_marks(tab) == "Pencil marks: left of L8, above L8"
 }
+
+test "Escape rubs out the ring, and the keys then pencil beside the battery again" {
+  tab = open_parcel(Order { size: :large, number: 1 })
+  press_each(tab, "j escape shift+up")
+  expect tab.count(css(".ring")) == 0
+  expect pencil_marks(tab) == "Pencil marks: above D2" and score(tab)[0] == "0"
+}
