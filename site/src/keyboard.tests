@@ -1,6 +1,7 @@
 import test_tabs { BrowserTab, css, open_tab }
-import ./helpers { open_parcel, pencil_marks, score, shortest_route }
-import ./rules/order { Order }
+import ./helpers { open_parcel, pencil_marks, placed_in, score, shortest_route }
+import ./rules/grid { Cell, Direction }
+import ./rules/order { BoxSize, Order }
 
 with test_tabs
 
@@ -57,4 +58,23 @@ test "Escape rubs out the ring, and the keys then pencil beside the battery agai
   press_each(tab, "j escape shift+up")
   expect tab.count(css(".ring")) == 0
   expect pencil_marks(tab) == "Pencil marks: above D2" and score(tab)[0] == "0"
+}
+
+test "the keys alone can make every mark and rub it out again, without a tilt" {
+  set_time_limit(120s)
+  tab = open_parcel(Order { size: :large, number: 1 })
+  tab.press_in(each("Nothing", "Battery"), "enter")
+  grid = BoxSize.large.grid()
+  cell = Cell { column: each(0..grid.columns), row: each(0..grid.rows) }
+  press_each(tab, "i j j j " + "l ".repeat(cell.column) + "k ".repeat(cell.row))
+  expect tab.attribute(css(".ring"), "transform") == placed_in(:large, cell)
+  for side in Direction.all.filter(side => grid.has(cell.neighbor(side))) {
+    tab.press("shift+{side.name}")
+    expect pencil_marks(tab) == "Pencil marks: {cell.edge(side).name()}"
+    tab.press("shift+{side.name}")
+  }
+
+  tab.press("escape")
+  expect tab.count(css("#pencil > *")) == 0
+  expect score(tab)[0] == "0"
 }
