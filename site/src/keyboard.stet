@@ -2,7 +2,12 @@ import widgets/shortcuts { Command }
 import ./rules/grid { Direction }
 import ./session
 
-pub type Shortcut = tilt(Direction) | pencil(Direction) | move_ring(Direction) | start_over
+pub type Shortcut =
+  | tilt(Direction)
+  | pencil(Direction)
+  | move_ring(Direction)
+  | rub_out_ring
+  | start_over
 
 pub const commands: List<Command<Shortcut>> = [
   Command { id: :tilt(:up), label: "Tilt up", keys: "up" },
@@ -17,6 +22,7 @@ pub const commands: List<Command<Shortcut>> = [
   Command { id: :move_ring(:left), label: "Ring left", keys: "j" },
   Command { id: :move_ring(:down), label: "Ring down", keys: "k" },
   Command { id: :move_ring(:right), label: "Ring right", keys: "l" },
+  Command { id: :rub_out_ring, label: "Rub out the ring", keys: "escape" },
   Command { id: :start_over, label: "Start over", keys: "r" },
 ]
 
@@ -31,6 +37,7 @@ pub fn press(event: KeyEvent) {
     :tilt(direction) => session.tilt(direction)
     :pencil(side) => session.pencil_beside(side)
     :move_ring(direction) => session.move_ring(direction)
+    :rub_out_ring => session.rub_out_ring()
     :start_over => session.start_over()
   }
 }

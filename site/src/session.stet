@@ -80,6 +80,8 @@ pub fn move_ring(direction: Direction) {
   @ringed = if @parcel.carton.grid.has(next) { next } else { @pencil_cell }
 }
 
+pub fn rub_out_ring() { @ringed = none }
+
 fn pencil(edges: [Edge]) { depot.change(it => it.pencil(edges)) }
 
 fn make_noise() {
