@@ -90,3 +90,8 @@ pub proof fn no_traps_and_no_shortcuts(parcel: Parcel, tilts: [Direction]) {
 
   if tilts.size > 0 { no_traps_and_no_shortcuts(parcel, tilts[..tilts.size - 1]) }
 }
+
+pub proof fn par_can_be_made(parcel: Parcel) {
+  spec route = parcel.shortest_route(parcel.start)
+  claim parcel.is_won_by(route) and route.size == parcel.par()
+}
