@@ -13,6 +13,9 @@ import ./views/stage { Stage }
 claim never uses Progress.new except [depot.progress_on]
 claim never uses Progress.cut_open except [session.ask_to_cut_open]
 
+// A box is never cut open unless the player has been asked, and has said yes.
+claim before Progress.cut_open(_) { dialog.confirm returned true }
+
 view Page() {
   <div class="page light" on.keydown={keyboard.press(event)}>
     <Masthead/>
