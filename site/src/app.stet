@@ -9,7 +9,7 @@ import ./views/masthead { Masthead }
 import ./views/slip { Slip }
 import ./views/stage { Stage }
 
-// No handler blanks a saved game, or has a way of its own to cut a box open.
+// Only the depot makes a blank game, and no handler has a way of its own to cut a box open.
 claim never uses Progress.new except [depot.progress_on]
 claim never uses Progress.cut_open except [session.ask_to_cut_open]
 

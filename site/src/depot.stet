@@ -1,7 +1,9 @@
 // Which parcel is on the scales, and what's saved about each one.
 import router
 import storage
+import ./rules/grid { Direction, Edge }
 import ./rules/order { BoxSize, Order }
+import ./rules/parcel { Parcel }
 import ./rules/progress { Progress }
 
 const first_order = Order { size: :large, number: 1 }
@@ -51,7 +53,13 @@ pub fn first_unfinished(size: BoxSize) -> Order {
   next
 }
 
-pub fn change(make_change: fn(edit Progress)) {
+pub fn save_tilt(packed: Parcel, direction: Direction) { change(it => it.tilt(packed, direction)) }
+pub fn save_pencil(edges: [Edge]) { change(it => it.pencil(edges)) }
+pub fn save_start_over() { change(it => it.start_over()) }
+pub fn save_cut_open() { change(it => it.cut_open()) }
+
+// This is private, since a closure could swap the whole game and so get around Progress's claims.
+fn change(make_change: fn(edit Progress)) {
   // Saving now would replace a game that's still being read.
   if @saved.is_loading { return }
   var changed = progress_on(@current)

@@ -3,7 +3,7 @@ import widgets/dialog
 import ./depot
 import ./rules/commentary
 import ./rules/game { Game }
-import ./rules/grid { Cell, Direction, Edge }
+import ./rules/grid { Cell, Direction }
 import ./rules/packer
 import ./rules/scales
 import ./rules/stroke { Stroke }
@@ -40,7 +40,7 @@ task forget_ring {
 
 pub fn tilt(direction: Direction) {
   if @game.is_won() { return }
-  depot.change(it => it.tilt(@parcel, direction))
+  depot.save_tilt(@parcel, direction)
   lean(direction)
   if settings.has_sound { make_noise() }
 
@@ -48,7 +48,7 @@ pub fn tilt(direction: Direction) {
   if @marked_cell is not none { @ringed = none }
 }
 
-pub fn start_over() { depot.change(it => it.start_over()) }
+pub fn start_over() { depot.save_start_over() }
 
 pub action ask_to_cut_open() {
   skip if running
@@ -59,20 +59,20 @@ pub action ask_to_cut_open() {
     accept: "Cut the tape",
     decline: "Keep it sealed",
   )
-  if is_sure { depot.change(it => it.cut_open()) }
+  if is_sure { depot.save_cut_open() }
 }
 
 pub fn draw(line: Stroke) {
   if line.tapped_cell(@parcel.carton.grid) is some(cell) {
     @ringed = if @ringed == cell { none } else { cell }
   } else {
-    pencil(line.edges(@parcel.carton.grid))
+    depot.save_pencil(line.edges(@parcel.carton.grid))
   }
 }
 
 pub fn pencil_beside(side: Direction) {
   edge = @pencil_cell.edge(side)
-  if @parcel.carton.grid.is_inner(edge) { pencil([edge]) }
+  if @parcel.carton.grid.is_inner(edge) { depot.save_pencil([edge]) }
 }
 
 pub fn move_ring(direction: Direction) {
@@ -81,8 +81,6 @@ pub fn move_ring(direction: Direction) {
 }
 
 pub fn rub_out_ring() { @ringed = none }
-
-fn pencil(edges: [Edge]) { depot.change(it => it.pencil(edges)) }
 
 fn make_noise() {
   if @game.last_move is some(move) { sound.slide(move) }
