@@ -1,0 +1,93 @@
+"""Drives the built site in Chromium, for the checks that a page test can't make."""
+import contextlib
+import functools
+import http.server
+import itertools
+import json
+import os
+import shutil
+import subprocess
+import tempfile
+import threading
+import time
+
+SCORE = "[...document.querySelectorAll('.score dd')].map(it => it.textContent).join(' ')"
+
+
+class Chromium:
+    """Speaks the DevTools protocol, which Chromium reads on descriptor 3 and answers on 4."""
+
+    def __init__(self, profile):
+        names = [os.getenv("CHROME_PATH"), "chromium", "chromium-browser", "google-chrome"]
+        program = next(name for name in names if name and shutil.which(name))
+        self.ids = itertools.count(1)
+        self.process = subprocess.Popen(
+            ["sh", "-c", 'exec "$@" 3<&0 4>&1 </dev/null >/dev/null 2>&1', "sh", program,
+             "--headless", "--no-sandbox", "--disable-background-networking",
+             "--remote-debugging-pipe", f"--user-data-dir={profile}"],
+            stdin=subprocess.PIPE, stdout=subprocess.PIPE)
+        self.time_limit = threading.Timer(180, self.process.kill)
+        self.time_limit.start()
+
+    def call(self, method, session=None, **params):
+        request = {"id": next(self.ids), "method": method, "params": params, **(session or {})}
+        self.process.stdin.write(json.dumps(request).encode() + b"\0")
+        self.process.stdin.flush()
+        while (reply := self.receive()).get("id") != request["id"]:
+            pass
+        assert "result" in reply, reply
+        return reply["result"]
+
+    def receive(self):
+        message = bytearray()
+        while (byte := self.process.stdout.read(1)) != b"\0":
+            assert byte, "Chromium has gone"
+            message += byte
+        return json.loads(message)
+
+    def close(self):
+        self.process.communicate()
+        self.time_limit.cancel()
+
+
+class Tab:
+    def __init__(self, browser, address, first_script=""):
+        target = browser.call("Target.createTarget", url="about:blank", newWindow=True)
+        session = browser.call("Target.attachToTarget", flatten=True, **target)
+        self.call = functools.partial(browser.call, session=session)
+        self.call("Page.enable")
+        self.call("Page.addScriptToEvaluateOnNewDocument", source=first_script)
+        self.call("Page.navigate", url=address)
+        self.expect("document.querySelectorAll('.score').length", 1)
+
+    def press(self, arrows, shift=False):
+        for arrow, kind in itertools.product(arrows.split(), ["keyDown", "keyUp"]):
+            self.call("Input.dispatchKeyEvent", type=kind, key=f"Arrow{arrow.title()}",
+                      modifiers=8 if shift else 0)
+
+    def run(self, script):
+        return self.call("Runtime.evaluate", expression=script)["result"].get("value")
+
+    def expect(self, script, wanted):
+        deadline = time.monotonic() + 20
+        while (found := self.run(script)) != wanted:
+            assert time.monotonic() < deadline, f"wanted {wanted!r}, but found {found!r}"
+            time.sleep(0.05)
+
+
+class Site(http.server.SimpleHTTPRequestHandler):
+    def __init__(self, *request):
+        super().__init__(*request, directory=os.environ["SITE"])
+
+    def log_message(self, *_):
+        pass
+
+
+@contextlib.contextmanager
+def open_site():
+    """Gives a new browser, and the address at which the site is served."""
+    server = http.server.ThreadingHTTPServer(("127.0.0.1", 0), Site)
+    threading.Thread(target=server.serve_forever, daemon=True).start()
+    with tempfile.TemporaryDirectory(ignore_cleanup_errors=True) as folder:
+        with contextlib.closing(Chromium(folder)) as browser:
+            yield browser, f"http://127.0.0.1:{server.server_port}/"
