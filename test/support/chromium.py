@@ -65,8 +65,31 @@ class Tab:
             self.call("Input.dispatchKeyEvent", type=kind, key=f"Arrow{arrow.title()}",
                       modifiers=8 if shift else 0)
 
+    def click(self, label):
+        control = f"""[...document.querySelectorAll('a, button')]
+            .find(it => (it.ariaLabel ?? it.textContent) === {json.dumps(label)})"""
+        self.expect(f"{control} !== undefined", True)
+        self.run(f"{control}.click()")
+
+    def tilts(self):
+        return int(self.run(SCORE).split()[0])
+
+    def tilt(self, directions):
+        wanted = self.tilts() + len(directions.split())
+        self.press(directions)
+        self.expect(f"parseInt({SCORE})", wanted)
+
+    def wait_for_saves(self):
+        """The only sign that the saves have been read is that a tilt counts."""
+        while self.tilts() == 0:
+            self.press("up")
+            time.sleep(0.05)
+        self.click("Start over")
+        self.expect(f"parseInt({SCORE})", 0)
+
     def run(self, script):
-        return self.call("Runtime.evaluate", expression=script)["result"].get("value")
+        reply = self.call("Runtime.evaluate", expression=script, returnByValue=True)
+        return reply["result"].get("value")
 
     def expect(self, script, wanted):
         deadline = time.monotonic() + 20
@@ -91,3 +114,12 @@ def open_site():
     with tempfile.TemporaryDirectory(ignore_cleanup_errors=True) as folder:
         with contextlib.closing(Chromium(folder)) as browser:
             yield browser, f"http://127.0.0.1:{server.server_port}/"
+
+
+def run_checks(*checks, first_script=""):
+    """Gives each check a tab in a browser of its own, at the start of Large No. 1."""
+    for check in checks:
+        with open_site() as site:
+            tab = Tab(*site, first_script)
+            tab.wait_for_saves()
+            check(tab)
