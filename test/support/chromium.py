@@ -79,13 +79,16 @@ class Tab:
         self.press(directions)
         self.expect(f"parseInt({SCORE})", wanted)
 
+    def start_over(self):
+        self.click("Start over")
+        self.expect(f"parseInt({SCORE})", 0)
+
     def wait_for_saves(self):
         """The only sign that the saves have been read is that a tilt counts."""
         while self.tilts() == 0:
             self.press("up")
             time.sleep(0.05)
-        self.click("Start over")
-        self.expect(f"parseInt({SCORE})", 0)
+        self.start_over()
 
     def run(self, script):
         reply = self.call("Runtime.evaluate", expression=script, returnByValue=True)
