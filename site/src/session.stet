@@ -5,6 +5,7 @@ import ./rules/commentary
 import ./rules/game { Game }
 import ./rules/grid { Cell, Direction }
 import ./rules/packer
+import ./rules/rattle
 import ./rules/scales
 import ./rules/stroke { Stroke }
 import ./settings
@@ -40,9 +41,12 @@ task forget_ring {
 
 pub fn tilt(direction: Direction) {
   if @game.is_won() { return }
+
+  // A win at par opens the box, but only once the battery has stopped.
+  was_open = @notes.is_open
   depot.save_tilt(@parcel, direction)
   lean(direction)
-  if settings.has_sound { make_noise() }
+  if settings.has_sound { make_noise(was_open) }
 
   // The marker has moved on, so it takes over from the ring.
   if @marked_cell is not none { @ringed = none }
@@ -82,8 +86,8 @@ pub fn move_ring(direction: Direction) {
 
 pub fn rub_out_ring() { @ringed = none }
 
-fn make_noise() {
-  if @game.last_move is some(move) { sound.slide(move) }
+fn make_noise(was_open: Bool) {
+  if @game.last_move is some(move) { sound.slide(rattle.count(move, settings.help, was_open)) }
   if @game.is_won() { sound.fanfare() }
 }
 

@@ -1,6 +1,5 @@
 // The noises from inside the box, which are all made of short tones.
 import browser
-import ./rules/game { Move }
 
 // This matches the sliding animation, in seconds.
 const slide_time = 0.34
@@ -8,9 +7,8 @@ const slide_time = 0.34
 // A browser allows sound only after a click or a key press, so this is made for the first tone.
 var audio: AudioContext? = none
 
-// The battery rattles twice for each cell that it crosses, and then hits something.
-pub fn slide(move: Move) {
-  rattles = 2 * move.length()
+// The battery rattles along, and then hits something.
+pub fn slide(rattles: Int) {
   if rattles == 0 { return }
   for index in 0..rattles {
     // It speeds up as it goes.
