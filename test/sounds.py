@@ -111,9 +111,18 @@ def the_other_choices_and_an_open_box_rattle_twice_a_cell(tab):
     expect_two_rattles_a_cell(wander(tab, f"up {SHORTEST_ROUTE}".split()))
 
 
+def with_sound_off_not_even_a_win_is_heard(tab):
+    tab.click("Sound")
+    assert hear(tab, SHORTEST_ROUTE) == [], "a tone was played with Sound off"
+    tab.start_over()
+    tab.click("Sound")
+    assert names(hear(tab, SHORTEST_ROUTE))[-4:] == FANFARE
+
+
 run_checks(
     slides_of_one_cell_and_two_sound_alike_with_nothing,
     with_nothing_a_sealed_box_tells_only_whether_the_battery_moved,
     the_other_choices_and_an_open_box_rattle_twice_a_cell,
+    with_sound_off_not_even_a_win_is_heard,
     first_script=LISTEN,
 )

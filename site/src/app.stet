@@ -5,6 +5,7 @@ import ./depot
 import ./keyboard
 import ./rules/progress { Progress }
 import ./session
+import ./sound
 import ./views/masthead { Masthead }
 import ./views/slip { Slip }
 import ./views/stage { Stage }
@@ -15,6 +16,9 @@ claim never uses Progress.cut_open except [session.ask_to_cut_open]
 
 // A box is never cut open unless the player has been asked, and has said yes.
 claim before Progress.cut_open(_) { dialog.confirm returned true }
+
+// Only a tilt plays a tone, and `tilt` has the claim that Sound is on.
+claim never uses sound.play except [session.tilt]
 
 view Page() {
   <div class="page light" on.keydown={keyboard.press(event)}>

@@ -40,13 +40,15 @@ task forget_ring {
 }
 
 pub fn tilt(direction: Direction) {
+  claim before sound.play(_) { last settings.has_sound returned true }
+
   if @game.is_won() { return }
 
   // A win at par opens the box, but only once the battery has stopped.
   was_open = @notes.is_open
   depot.save_tilt(@parcel, direction)
   lean(direction)
-  if settings.has_sound { make_noise(was_open) }
+  if settings.has_sound() { make_noise(was_open) }
 
   // The marker has moved on, so it takes over from the ring.
   if @marked_cell is not none { @ringed = none }

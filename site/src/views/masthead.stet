@@ -31,8 +31,8 @@ pub view Masthead() {
       <Extra label="Delivery log" on.click={@shows_log = true}>
         <Icon name={icons.clipboard_list}/>
       </Extra>
-      <Extra label="Sound" aria-pressed={settings.has_sound} on.click={settings.toggle_sound()}>
-        <Icon name={if settings.has_sound { icons.volume_2 } else { icons.volume_x }}/>
+      <Extra label="Sound" aria-pressed={settings.has_sound()} on.click={settings.toggle_sound()}>
+        <Icon name={if settings.has_sound() { icons.volume_2 } else { icons.volume_x }}/>
       </Extra>
       <Extra label="How to play" on.click={@shows_help = true}>
         <Icon name={icons.circle_question_mark}/>
