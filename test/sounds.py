@@ -4,7 +4,8 @@ import random
 
 from support.chromium import run_checks
 
-# Notes all that the page asks of each tone. The audio clock is stopped, so that the times are exact.
+# Notes all that the page asks of each tone. The audio clock is held an hour ahead, so the times are
+# exact, and no tone ends by itself.
 LISTEN = """{
   const now = 3600
   Object.defineProperty(BaseAudioContext.prototype, "currentTime", { get: () => now })
@@ -17,11 +18,14 @@ LISTEN = """{
   }
 
   const shape = []
+  const waves = []
   window.tones = []
+  window.tonesToCome = () => waves.filter(wave => wave.context.state !== "closed").length
   for (const method of ["setValueAtTime", "exponentialRampToValueAtTime"]) {
     watch(AudioParam, method, (_, value, time) => shape.push([value, time - now]))
   }
   watch(AudioScheduledSourceNode, "start", (wave, time) => {
+    waves.push(wave)
     tones.push({ type: wave.type, delay: time - now, shape: shape.splice(0) })
   })
   watch(AudioScheduledSourceNode, "stop", (_, time) => { tones.at(-1).end = time - now })
@@ -119,10 +123,17 @@ def with_sound_off_not_even_a_win_is_heard(tab):
     assert names(hear(tab, SHORTEST_ROUTE))[-4:] == FANFARE
 
 
+def turning_sound_off_cuts_the_fanfare_short(tab):
+    tab.expect("tonesToCome()", len(hear(tab, SHORTEST_ROUTE)))
+    tab.click("Sound")
+    tab.expect("tonesToCome()", 0)
+
+
 run_checks(
     slides_of_one_cell_and_two_sound_alike_with_nothing,
     with_nothing_a_sealed_box_tells_only_whether_the_battery_moved,
     the_other_choices_and_an_open_box_rattle_twice_a_cell,
     with_sound_off_not_even_a_win_is_heard,
+    turning_sound_off_cuts_the_fanfare_short,
     first_script=LISTEN,
 )
