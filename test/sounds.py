@@ -129,11 +129,23 @@ def turning_sound_off_cuts_the_fanfare_short(tab):
     tab.expect("tonesToCome()", 0)
 
 
+def whichever_tab_turns_sound_off_no_tone_is_left_to_come(tab):
+    other = tab.open_another()
+    for switch, direction in [(other, "left"), (tab, "down"), (other, "left")]:
+        tones = hear(tab, direction)
+        assert tab.run("tonesToCome()") == len(tones) > 0
+        switch.click("Sound")
+        tab.expect("tonesToCome()", 0)
+        switch.click("Sound")
+        tab.expect("document.querySelector('[aria-label=Sound]').ariaPressed", "true")
+
+
 run_checks(
     slides_of_one_cell_and_two_sound_alike_with_nothing,
     with_nothing_a_sealed_box_tells_only_whether_the_battery_moved,
     the_other_choices_and_an_open_box_rattle_twice_a_cell,
     with_sound_off_not_even_a_win_is_heard,
     turning_sound_off_cuts_the_fanfare_short,
+    whichever_tab_turns_sound_off_no_tone_is_left_to_come,
     first_script=LISTEN,
 )

@@ -55,6 +55,7 @@ class Tab:
         target = browser.call("Target.createTarget", url="about:blank", newWindow=True)
         session = browser.call("Target.attachToTarget", flatten=True, **target)
         self.call = functools.partial(browser.call, session=session)
+        self.open_another = functools.partial(Tab, browser, address)
         self.call("Page.enable")
         self.call("Page.addScriptToEvaluateOnNewDocument", source=first_script)
         self.call("Page.navigate", url=address)
