@@ -39,6 +39,12 @@ task forget_ring {
   @ringed = none
 }
 
+task keep_quiet {
+  run while not settings.has_sound()
+
+  await sound.hush()
+}
+
 pub fn tilt(direction: Direction) {
   claim before sound.play(_) { last settings.has_sound returned true }
 

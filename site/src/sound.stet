@@ -26,6 +26,12 @@ pub fn fanfare() {
   }
 }
 
+// Ends the tones that are playing, and those that are still to come.
+pub fn hush() {
+  context = @audio.take() else return
+  await context.close()
+}
+
 type Tone { delay: F64, pitch: F64, end_pitch: F64, seconds: F64, volume: F64 }
 
 fn play(tone: Tone) {
