@@ -1,3 +1,4 @@
+import browser
 import widgets/shortcuts { Command }
 import ./rules/grid { Direction }
 import ./session
@@ -29,7 +30,7 @@ pub const commands: List<Command<Shortcut>> = [
 var listener = shortcuts.Listener()
 
 pub fn press(event: KeyEvent) {
-  shortcut = @listener.press(event, commands) else return
+  shortcut = @listener.press(in_ascii(event), commands) else return
 
   // A key that's held down mustn't run up the score.
   if event.repeat { return }
@@ -40,4 +41,17 @@ pub fn press(event: KeyEvent) {
     :rub_out_ring => session.rub_out_ring()
     :start_over => session.start_over()
   }
+}
+
+// A key that types a character outside ASCII stands for the letter in its place on a US keyboard.
+fn in_ascii(event: KeyEvent) -> KeyEvent {
+  if event.key.bytes.is_ascii() or holds_alt_graph(event) { return event }
+  letter = event.code.strip_prefix("Key") else return event
+  KeyEvent { ..event, key: letter.lower_ascii() }
+}
+
+// Where the right Alt key types characters such as ł and ®, it doesn't set `event.alt`.
+fn holds_alt_graph(event: KeyEvent) -> Bool {
+  key = browser.event_of(event.handle)?.as<KeyboardEvent>() else panic("a handler has its event")
+  key.get_modifier_state("AltGraph")
 }
