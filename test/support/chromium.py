@@ -24,6 +24,8 @@ class Chromium:
         self.process = subprocess.Popen(
             ["sh", "-c", 'exec "$@" 3<&0 4>&1 </dev/null >/dev/null 2>&1', "sh", program,
              "--headless", "--no-sandbox", "--disable-background-networking",
+             # Repainting part of a tile smooths its edges differently, so pictures would vary.
+             "--disable-partial-raster",
              "--remote-debugging-pipe", f"--user-data-dir={profile}"],
             stdin=subprocess.PIPE, stdout=subprocess.PIPE)
         self.time_limit = threading.Timer(180, self.process.kill)
