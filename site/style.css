@@ -34,7 +34,7 @@ dialog { background: var(--paper); }
 .leaflet :is(th, td) { padding-inline: 0.3rem; }
 dialog h2 { font: 700 1.45rem / 1.1 var(--font-heading); letter-spacing: 0.02em; text-transform: uppercase; }
 
-.alert { margin-bottom: 1rem; background: var(--paper); }
+.alert { flex-wrap: wrap; align-items: center; margin-bottom: 1rem; background: var(--paper); }
 
 main {
   display: grid;

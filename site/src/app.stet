@@ -17,6 +17,9 @@ claim never uses Progress.cut_open except [session.ask_to_cut_open]
 // A box is never cut open unless the player has been asked, and has said yes.
 claim before Progress.cut_open(_) { dialog.confirm returned true }
 
+// A save is never discarded unless the player has said yes for that very parcel.
+claim before depot.discard_save(discarded) { session.agrees_to_discard(discarded) returned true }
+
 // Only a tilt plays a tone, and `tilt` has the claim that Sound is on.
 claim never uses sound.play except [session.tilt]
 
@@ -30,6 +33,9 @@ view Page() {
       <p class="alert warning" role="alert">
         "This parcel's saved game couldn't be read, so it's been left alone. "
         "You can still play, but this game won't be saved."
+        if depot.can_discard(depot.current) {
+          <button class="small" on.click={session.ask_to_discard_save()}>"Discard the old save"</button>
+        }
       </p>
     }
     <main><Stage/><Slip/></main>

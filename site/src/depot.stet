@@ -23,7 +23,7 @@ pub live is_link_broken = @linked is none
 pub live current = @linked else @resumed
 
 // Whether saving this parcel's game might replace one that the player hasn't been shown. A stand-in
-// is never saved, even if a later read works.
+// is saved only by `discard_save`, even if a later read works.
 pub live is_save_unread =
   @saved.is_unavailable or is_damaged(@current) or @stand_ins.has(@current.code())
 
@@ -57,6 +57,17 @@ pub fn save_tilt(packed: Parcel, direction: Direction) { change(it => it.tilt(pa
 pub fn save_pencil(edges: [Edge]) { change(it => it.pencil(edges)) }
 pub fn save_start_over() { change(it => it.start_over()) }
 pub fn save_cut_open() { change(it => it.cut_open()) }
+
+// A save that the browser refused to read may be a good one.
+pub fn can_discard(wanted: Order) -> Bool { not @saved.is_unavailable and is_damaged(wanted) }
+
+// Saves the game that's shown in place of a damaged save. Returns false if there's no such save.
+pub fn discard_save(wanted: Order) -> Bool {
+  if not can_discard(wanted) { return false }
+  @saved.set(wanted.code(), progress_on(wanted))
+  @stand_ins.swap_remove(wanted.code())
+  true
+}
 
 // This is private, since a closure could swap the whole game and so get around Progress's claims.
 fn change(make_change: fn(edit Progress)) {

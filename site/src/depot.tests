@@ -211,3 +211,108 @@ test "a saved mark of any kind is drawn if it's inside its box, and refused if i
   expect (tab.count(css(".penciled, .track, .bumped")), tab.count(css(".alert")))
     == if is_inside { (1, 0) } else { (0, 1) }
 }
+
+const cut_short = `{"tilts":["le`
+
+fn open_cut_short() -> BrowserTab {
+  tab = open_parcel(first_order)
+  tab.store_file("parcels/large-1", cut_short.bytes)
+  tab.reload()
+  tab
+}
+
+fn discard(tab: BrowserTab) {
+  tab.click("Discard the old save")
+  tab.click("Discard it")
+}
+
+fn is_warned(tab: BrowserTab) -> Bool { tab.count(css(".alert")) > 0 }
+
+test "after a yes, the game on the screen replaces the unreadable save, and no other" {
+  tab = open_cut_short()
+  tab.visit("/?parcel=large-2")
+  tilt(tab, "left")
+  good = tab.stored_file("parcels/large-2") else panic("it wasn't saved")
+  tab.visit("/?parcel=large-1")
+  tab.press("shift+up")
+  tilt(tab, shortest_route)
+  discard(tab)
+  expect not is_warned(tab) and score(tab) == ["5", "5", "5"]
+  tab.reload()
+  expect not is_warned(tab) and score(tab) == ["5", "5", "5"]
+  expect pencil_marks(tab) == "Pencil marks: above D2"
+  expect tab.attribute("Large", "href") == "?parcel=large-2"
+  expect tab.stored_file("parcels/large-2") == good
+}
+
+test "a no changes nothing" {
+  tab = open_cut_short()
+  tilt(tab, shortest_route)
+  before = tab.screen()
+  tab.click("Discard the old save")
+  expect tab.has_text(css("dialog"), "Discard the old save of Large No. 1?")
+  if each(true, false) { tab.click("Keep it") } else { tab.press("escape") }
+  expect is_warned(tab) and tab.screen() == before
+  expect tab.stored_file("parcels/large-1")?.text() == cut_short
+}
+
+test "a save can be discarded before any tilt, and the parcel then saves as usual" {
+  tab = open_cut_short()
+  discard(tab)
+  if each(true, false) { tab.reload() }
+  expect not is_warned(tab) and score(tab) == ["0", "5", "–"]
+  tab.press("left")
+  tab.reload()
+  expect score(tab) == ["1", "5", "–"] and tab.texts(css(".answer")) == ["col C", "row 2"]
+}
+
+test "a yes leaves alone a game that another tab saved while the question was showing" {
+  first = open_cut_short()
+  second = open_parcel(first_order)
+  if each(false, true) { tilt(first, "down") }
+  first.click("Discard the old save")
+  if each(false, true) { first.hide() }
+  discard(second)
+  tilt(second, shortest_route)
+  wait(1s)
+  first.show()
+  first.click("Discard it")
+  expect first.has_text(css("body"), "That save has changed")
+  expect not first.is_visible("Discard the old save")
+  first.press("left")
+  for tab in [first, second] {
+    tab.reload()
+    expect not is_warned(tab) and score(tab) == ["5", "5", "5"]
+  }
+}
+
+test "a question about one parcel doesn't carry over to another" {
+  tab = open_cut_short()
+  tab.store_file("parcels/huge-1", cut_short.bytes)
+  tab.click("Huge")
+  tab.click("Discard the old save")
+  tab.back()
+  expect title(tab) == "Large No. 1" and tab.count(css("dialog")) == 0
+  expect tab.stored_file("parcels/large-1")?.text() == cut_short
+  discard(tab)
+  tab.forward()
+  tilt(tab, "left")
+  expect is_warned(tab) and tab.stored_file("parcels/huge-1")?.text() == cut_short
+}
+
+test "every kind of save that can't be understood can be discarded" {
+  saves: List<List<u8>> = [
+    [],
+    [0xff, 0xfe],
+    `{"tilts":["shake"]}`.bytes,
+    `{"best":{"tilts":1,"par":5}}`.bytes,
+    `{"penciled":[{"column":-2,"row":1,"orientation":"vertical"}]}`.bytes,
+  ]
+  tab = open_parcel(first_order)
+  tab.store_file("parcels/large-1", saves[each(0..saves.size)])
+  tab.reload()
+  tilt(tab, "left")
+  discard(tab)
+  tab.reload()
+  expect not is_warned(tab) and score(tab) == ["1", "5", "–"]
+}

@@ -1,9 +1,11 @@
 // The parcel that's on the scales, and all that the player can do to it.
 import widgets/dialog
+import widgets/toasts
 import ./depot
 import ./rules/commentary
 import ./rules/game { Game }
 import ./rules/grid { Cell, Direction }
+import ./rules/order { Order }
 import ./rules/packer
 import ./rules/rattle
 import ./rules/scales
@@ -72,6 +74,28 @@ pub action ask_to_cut_open() {
     decline: "Keep it sealed",
   )
   if is_sure { depot.save_cut_open() }
+}
+
+pub action ask_to_discard_save() {
+  skip if running
+
+  asked = depot.current
+  if not await agrees_to_discard(asked) { return }
+  if not depot.discard_save(asked) {
+    toasts.show("That save has changed since you were asked, so it's been left alone.")
+  }
+}
+
+fn agrees_to_discard(asked: Order) -> Bool {
+  claim if result { dialog.confirm returned true }
+
+  await dialog.confirm(
+    "Discard the old save of {asked.title()}?",
+    detail: "The game on the screen will be saved in its place. Any record or map in the old save will be lost.",
+    accept: "Discard it",
+    decline: "Keep it",
+    is_destructive: true,
+  )
 }
 
 pub fn draw(line: Stroke) {
