@@ -316,3 +316,17 @@ test "every kind of save that can't be understood can be discarded" {
   tab.reload()
   expect not is_warned(tab) and score(tab) == ["1", "5", "–"]
 }
+
+test "a discard that couldn't be saved doesn't later replace another tab's record" {
+  first = open_cut_short()
+  second = open_parcel(first_order)
+  first.set_storage_full(true)
+  discard(first)
+  first.set_storage_full(false)
+  discard(second)
+  tilt(second, shortest_route)
+  wait(1s)
+  first.press("down")
+  second.reload()
+  expect score(second) == ["5", "5", "5"]
+}
