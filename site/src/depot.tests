@@ -330,3 +330,29 @@ test "a discard that couldn't be saved doesn't later replace another tab's recor
   second.reload()
   expect score(second) == ["5", "5", "5"]
 }
+
+test "a game that's waiting for room is saved later, unless another tab has saved that parcel" {
+  is_cut_short = each(false, true)
+  waiting = if is_cut_short { open_cut_short() } else { open_parcel(first_order) }
+  tilt(waiting, "left")
+  waiting.set_storage_full(true)
+  if is_cut_short { discard(waiting) }
+  tilt(waiting, "down")
+  waiting.set_storage_full(false)
+
+  number: order.OrderNumber = each(1, 2)
+  other = open_parcel(Order { size: :large, number })
+  if is_warned(other) { discard(other) }
+  tilt(other, "up up up")
+  theirs = other.stored_file("parcels/large-{number}") else panic("it wasn't saved")
+  wanted = if number == 1 { score(other) } else { ["2", "5", "–"] }
+
+  // A save of any parcel sends all the games that are waiting.
+  waiting.click("Huge")
+  tilt(waiting, "up")
+  expect waiting.stored_file("parcels/large-{number}") == theirs
+  waiting.back()
+  expect score(waiting) == wanted
+  waiting.reload()
+  expect score(waiting) == wanted
+}
