@@ -1,4 +1,5 @@
 // Which parcel is on the scales, and what's saved about each one.
+import json
 import router
 import storage
 import ./rules/grid { Direction, Edge }
@@ -9,10 +10,14 @@ import ./rules/progress { Progress }
 const first_order = Order { size: :large, number: 1 }
 
 live saved = storage.records<Progress>("parcels")
+live other_tabs = storage.watch("parcels/", on.outside_change: give_way())
 live last_played = storage.slot("last-played", "")
 
 // Games that stand in for saved ones that couldn't be read. They last as long as the page does.
 var stand_ins = Map<Text, Progress>()
+
+// For each game that's on its way to the disk, the save that it's meant to replace.
+var replacing = Map<Text, Progress?>()
 
 // This is read only once, so that play in another tab doesn't swap the parcel in this one.
 var resumed = Order.from_code(@last_played.value) else first_order
@@ -64,7 +69,7 @@ pub fn can_discard(wanted: Order) -> Bool { not @saved.is_unavailable and is_dam
 // Saves the game that's shown in place of a damaged save. Returns false if there's no such save.
 pub fn discard_save(wanted: Order) -> Bool {
   if not can_discard(wanted) { return false }
-  @saved.set(wanted.code(), progress_on(wanted))
+  save(wanted.code(), progress_on(wanted))
   @stand_ins.swap_remove(wanted.code())
   true
 }
@@ -79,8 +84,38 @@ fn change(make_change: fn(edit Progress)) {
   if @is_save_unread {
     @stand_ins[@current.code()] = changed
   } else {
-    @saved.set(@current.code(), changed)
+    save(@current.code(), changed)
   }
 
   @last_played.set(@current.code())
+}
+
+fn save(code: Str, game: Progress) {
+  if @saved.is_saved { @replacing.clear() }
+  if not @replacing.has(code) { @replacing[code] = @saved.all.get(code) }
+  @saved.set(code, game)
+}
+
+// `saved` keeps a game that it failed to save, and sends it with the next save of any parcel, over
+// whatever another tab has put there since. So that tab's game has to take its place first.
+action give_way() {
+  restart if running
+
+  if not @saved.has_failed { return }
+  var on_disk = Map<Text, Progress>()
+  for code in @replacing.keys() {
+    if await read_from_disk(code) is some(game) { on_disk[code] = game }
+  }
+
+  for code, game in on_disk {
+    if @replacing.get(code) is some(expected) and expected != game {
+      @replacing[code] = game
+      @saved.set(code, game)
+    }
+  }
+}
+
+fn read_from_disk(code: Str) -> Progress? {
+  :found(file) = await Storage.get_file("parcels/{code}") else return none
+  json.try_decode<Progress>(try await Files.read_text(file))
 }
