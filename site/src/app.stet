@@ -34,7 +34,9 @@ view Page() {
         "This parcel's saved game couldn't be read, so it's been left alone. "
         "You can still play, but this game won't be saved."
         if depot.can_discard(depot.current) {
-          <button class="small" on.click={session.ask_to_discard_save()}>"Discard the old save"</button>
+          <button class="small" on.click={session.ask_to_discard_save()}>
+            "Discard the old save"
+          </button>
         }
       </p>
     }
