@@ -1,5 +1,5 @@
 import test_tabs { css, open_tab, wait }
-import ./helpers { dials, said, score, shortest_route, tilt }
+import ./helpers { boast, dials, in_all, logged_totals, said, score, shortest_route, tilt }
 import ./rules/order { Order }
 import ./rules/packer
 
@@ -94,6 +94,21 @@ test "a finished try is rated, and its record outlasts starting over" {
   expect tab.is_visible("You did it in 5 tilts. Nobody could do it in fewer.")
 }
 
+test "the total has every try, up to the tilt that opens the box" {
+  tab = open_tab("/")
+  expect in_all(tab) == "0"
+  tilt(tab, "up {shortest_route}")
+  tab.press("left")
+  tab.click("Start over")
+  expect in_all(tab) == "6"
+  tilt(tab, shortest_route)
+  tab.click("Start over")
+  tilt(tab, "left")
+  tab.reload()
+  expect in_all(tab) == "11" and logged_totals(tab) == ["11"]
+  expect boast(tab) == "⭐⭐⭐ Out in 5 tilts (par 5), 11 in all"
+}
+
 test "a game goes on after a reload, and two tabs share it" {
   tab = open_tab("/")
   tilt(tab, "left")
@@ -129,7 +144,7 @@ test "a challenge has the best score and a link to the same parcel" {
   tab.click("Start over")
   tab.click("Challenge a friend")
   copied = tab.copied() else ""
-  expect copied.contains("Large No. 1\n⭐⭐ Out in 6 tilts (par 5)\nhttp")
+  expect copied.contains("Large No. 1\n⭐⭐ Out in 6 tilts (par 5), 6 in all\nhttp")
   expect copied.ends_with("/?parcel=large-1")
 }
 

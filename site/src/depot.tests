@@ -1,6 +1,9 @@
 import json
 import test_tabs { BrowserTab, css, open_blank_tab, open_tab, wait }
-import ./helpers { click_lid, cut_open, open_parcel, pencil_marks, score, shortest_route, tilt }
+import ./helpers {
+  boast, click_lid, cut_open, in_all, logged_totals, open_parcel, pencil_marks, score,
+  shortest_route, tilt,
+}
 import ./rules/grid { Cell, Direction, Edge, Orientation }
 import ./rules/packer
 
@@ -83,6 +86,25 @@ test "a game that the first release saved is still read" {
     == [1, 1, 1, 0]
 }
 
+// Case 8 of "Plan a route on my own map".
+test "the total of a save from before tilts were counted is unknown for good" {
+  tab = open_parcel(first_order)
+  tab.store_file(
+    "parcels/large-1",
+    """
+      \{"tilts":["up","left","down","left","down","right"],"best":\{"tilts":6,"par":5\},
+      "penciled":[],"findings":\{"crossed":[],"bumped":[]\},"is_open":false\}
+      """.bytes,
+  )
+  tab.reload()
+  expect not is_warned(tab) and score(tab) == ["6", "5", "6"] and in_all(tab) == "–"
+  tab.click("Start over")
+  tilt(tab, shortest_route)
+  tab.reload()
+  expect score(tab) == ["5", "5", "5"] and in_all(tab) == "–" and logged_totals(tab) == ["–"]
+  expect boast(tab) == "⭐⭐⭐ Out in 5 tilts (par 5)"
+}
+
 test "three tabs that play one parcel with no pause keep each other's record, map and open box" {
   tabs = List.filled_by(3, _ => open_parcel(first_order))
   if each(false, true) { tabs[1].hide() }
@@ -98,7 +120,7 @@ test "three tabs that play one parcel with no pause keep each other's record, ma
   tabs[1].press("left")
   for tab in tabs {
     expect score(tab) == ["1", "5", "6"] and tab.count(css(".partition")) == 7
-    expect pencil_marks(tab) == "Pencil marks: above D2"
+    expect pencil_marks(tab) == "Pencil marks: above D2" and in_all(tab) == "6"
   }
 }
 

@@ -38,8 +38,26 @@ pub fn tilt(tab: BrowserTab, directions: Str) {
 // The four readings, in reading order.
 pub fn dials(tab: BrowserTab) -> Text { tab.texts(css(".scale .grams")).join(", ") }
 
-pub fn score(tab: BrowserTab) -> List<Text> { tab.texts(css(".score dd")) }
+// The tilts of this try, par and the best.
+pub fn score(tab: BrowserTab) -> List<Text> { tab.texts(css(".score > :not(.in-all) dd")) }
+
+pub fn in_all(tab: BrowserTab) -> Text { tab.texts(css(".in-all dd")).join("") }
 pub fn said(tab: BrowserTab) -> Text { tab.texts(css(".commentary")).join("") }
+
+// The delivery log's "In all" for each parcel.
+pub fn logged_totals(tab: BrowserTab) -> List<Text> {
+  tab.click("Delivery log")
+  totals = tab.texts(css("tbody tr > :nth-child(5)"))
+  tab.click("Close")
+  totals
+}
+
+// The second line of the challenge.
+pub fn boast(tab: BrowserTab) -> Text {
+  tab.click("Challenge a friend")
+  copied = tab.copied() else panic("nothing was copied")
+  copied.lines()[1]
+}
 
 // Waits for the carton to settle, and clicks a point in the picture of its lid.
 pub fn click_lid(tab: BrowserTab, x: F64, y: F64) {

@@ -3,7 +3,7 @@
 import json
 import random
 import test_tabs { BrowserTab, css }
-import ./helpers { open_parcel, path_across, path_along, paths, placed_in, said, score }
+import ./helpers { in_all, open_parcel, path_across, path_along, paths, placed_in, said, score }
 import ./rules/assistance { Assistance }
 import ./rules/commentary
 import ./rules/game { Game }
@@ -130,6 +130,7 @@ test "with nothing marked, a box looks the same wherever its battery is" {
   // The words that were left out of the comparison say no more than they should.
   expect tab.name_of(css("svg:has(> .border)")).ends_with("hole at {packed.carton.hole.name()}")
   expect score(tab) == ["{notes.tilts.size}", "{packed.par()}", "–"]
+  expect in_all(tab) == "{notes.tilts.size}"
   tab.resize(390, 800)
   expect tab.texts(css(".caption")) == ["{notes.tilts.size} tilts par {packed.par()}", said(tab)]
 }

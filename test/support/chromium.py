@@ -11,7 +11,8 @@ import tempfile
 import threading
 import time
 
-SCORE = "[...document.querySelectorAll('.score dd')].map(it => it.textContent).join(' ')"
+SCORE = """[...document.querySelectorAll('.score > :not(.in-all) dd')]
+    .map(it => it.textContent).join(' ')"""
 
 
 class Chromium:

@@ -15,6 +15,8 @@ pub type Progress {
   pub readonly penciled: Set<Edge> = Set(),
   pub readonly findings: Findings = Findings {},
   pub readonly is_open: Bool = false,
+  // The tilts of the sealed box, over all tries. A save from before they were counted has none.
+  pub readonly in_all: Size? = none,
 }
   // A record is never lost or made worse, and only a tilt can set one.
   claim every pub method {
@@ -30,6 +32,8 @@ pub type Progress {
   // Only the pencil changes the player's marks, and only a tilt changes the page's.
   claim every pub method except [pencil] { identical(@penciled, old @penciled) }
   claim every pub method except [tilt] { identical(@findings, old @findings) }
+  // Only a tilt changes the total.
+  claim every pub method except [tilt] { @in_all == old @in_all }
 
 pub Progress is Json
 
@@ -38,8 +42,9 @@ pub fn Progress.new() -> Progress {
   claim result.penciled.is_empty()
     and result.findings.crossed.is_empty()
     and result.findings.bumped.is_empty()
+  claim result.in_all == 0
 
-  Progress {}
+  Progress { in_all: 0 }
 }
 
 pub fn Record.stars(self) -> Int {
@@ -62,6 +67,14 @@ pub fn Progress.tilt(edit self, parcel: Parcel, direction: Direction) {
   spec was_out = parcel.is_won_by(old @tilts)
   spec tried = old @tilts + [direction]
   claim if was_out { identical(self, old self) } else { @tilts == tried }
+
+  // Each tilt of a sealed box adds one to the total, even if it opens the box. A total that's
+  // unknown stays unknown.
+  claim if old @in_all is some(earlier) and not was_out and not old @is_open {
+    @in_all is some(later) and later == earlier + 1
+  } else {
+    @in_all == old @in_all
+  }
 
   // A record is set just when this tilt ends the best try so far in a sealed box. It's that try's
   // length, and so is never below par.
@@ -94,6 +107,7 @@ pub fn Progress.tilt(edit self, parcel: Parcel, direction: Direction) {
   var game = Game.replay(parcel, @tilts)
   move = game.tilt(direction) else return
   @tilts = game.tilts
+  if not @is_open and @in_all is some(total) { @in_all = total + 1 }
   @findings.learn(parcel.carton.grid, move)
   if game.is_won() and not @is_open {
     proof no_traps_and_no_shortcuts(parcel, @tilts)

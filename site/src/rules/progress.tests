@@ -21,3 +21,27 @@ test "the record is the fewest tilts of any finished try" {
   play(edit progress, [:up, :right, :down])
   expect progress.best?.tilts == 3
 }
+
+type Play = tilt(Direction) | start_over | pencil(Edge)
+
+test "the total counts the tilts of every try, until the box is open" (
+  sealed: List<Play>,
+  after_cutting: List<Direction>,
+) {
+  var progress = Progress(), counted = 0
+  for step in sealed {
+    match step {
+      :tilt(direction) => {
+        is_out = Game.replay(small_parcel(), progress.tilts).is_won()
+        if not is_out and not progress.is_open { counted += 1 }
+        play(edit progress, [direction])
+      }
+      :start_over => progress.start_over()
+      :pencil(edge) => progress.pencil([edge])
+    }
+  }
+
+  progress.cut_open()
+  play(edit progress, after_cutting)
+  expect progress.in_all == counted
+}

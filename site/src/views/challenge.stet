@@ -5,16 +5,19 @@ import widgets/toasts
 import ../depot
 import ../rules/progress { Record }
 
-pub view ChallengeButton(best: Record) {
-  <button on.click={copy_challenge(best)}><Icon name={icons.send}/>"Challenge a friend"</button>
+pub view ChallengeButton(best: Record, in_all: Size?) {
+  <button on.click={copy_challenge(best, in_all)}>
+    <Icon name={icons.send}/>"Challenge a friend"
+  </button>
 }
 
-action copy_challenge(best: Record) {
+action copy_challenge(best: Record, in_all: Size?) {
   skip if running
 
+  total = in_all.map(count => ", {count} in all") else ""
   challenge = """
     One Battery, Enormous Box: {depot.current.title()}
-    {"⭐".repeat(best.stars())} Out in {best.tilts} tilts (par {best.par})
+    {"⭐".repeat(best.stars())} Out in {best.tilts} tilts (par {best.par}){total}
     {window.origin}/{depot.link(depot.current)}
     """
   if await Clipboard.write(challenge) {

@@ -6,7 +6,16 @@ import ../rules/order { Order }
 import ../rules/progress { Progress }
 import ./outcome { Stars }
 
-pub data Delivery { code: Text, title: Text, status: Text, best: Int?, par: Int?, stars: Int }
+pub data Delivery {
+  code: Text,
+  title: Text,
+  status: Text,
+  best: Int?,
+  par: Int?,
+  in_all: Int?,
+  stars: Int,
+}
+
 pub Delivery is fields.Fields
 
 fn delivery(ordered: Order, notes: Progress) -> Delivery {
@@ -16,6 +25,7 @@ fn delivery(ordered: Order, notes: Progress) -> Delivery {
     status: status(notes),
     best: notes.best?.tilts,
     par: notes.best?.par,
+    in_all: notes.in_all,
     stars: notes.best?.stars() else 0,
   }
 }
@@ -37,6 +47,7 @@ pub view Deliveries(on.choose) {
     data_table.column("status", "Status"),
     data_table.column("best", "Best", numeric: true),
     data_table.column("par", "Par", numeric: true),
+    data_table.column("in_all", "In all", numeric: true),
     data_table.column("stars", "Stars"),
   ]
   live table = data_table.table(@rows, row => row.code, @columns)
@@ -50,6 +61,7 @@ pub view Deliveries(on.choose) {
     view cell(row, field) {
       match field {
         "title" => <a href="?parcel={row.code}" on.click={on.choose()}>{row.title}</a>
+        "in_all" if row.in_all is none => "–"
         "stars" => <Stars count={row.stars}/>
         else => "{@table.cell_text(row, field)}"
       }

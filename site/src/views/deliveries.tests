@@ -19,8 +19,11 @@ test "the log lists each parcel that was begun, and leads back to it" {
   tilt(tab, "up {shortest_route}")
   tab.click("Next parcel")
   tab.click("Delivery log")
-  expect tab.texts(css("tbody :is(th, td)")).chunks(5).map(row => row[..4].join("|"))
-    == ["Large No. 1|Battery out|6|5", "Huge No. 2|Still rattling||", "Enormous No. 1|Cut open||"]
+  expect tab.texts(css("tbody :is(th, td)")).chunks(6).map(row => row[..5].join("|")) == [
+    "Large No. 1|Battery out|6|5|6",
+    "Huge No. 2|Still rattling|||1",
+    "Enormous No. 1|Cut open|||0",
+  ]
   expect tab.count(css("tbody .earned")) == 2
   tab.click("Large No. 1")
   expect tab.count(css("dialog")) == 0 and score(tab) == ["6", "5", "6"]

@@ -27,7 +27,7 @@ h3 { margin: 0 0 0.35rem; }
 dl, dd, p { margin: 0; }
 
 .score { display: flex; gap: 0; border: 2px solid; }
-.score > div { flex: 1; padding: 0.3rem 0.6rem; }
+.score > div { flex: auto; padding: 0.3rem 0.4rem; }
 .score > div + div { border-left: 2px solid; }
 .score dd { font: 700 1.8rem / 1.1 var(--font-typed); }
 

@@ -32,6 +32,9 @@ view Score() {
       <div>
         <dt>"Your best"</dt><dd>{session.notes.best.map(best => "{best.tilts}") else "–"}</dd>
       </div>
+      <div class="in-all">
+        <dt>"In all"</dt><dd>{session.notes.in_all.map(total => "{total}") else "–"}</dd>
+      </div>
     </dl>
   </div>
 }
@@ -86,6 +89,8 @@ view Tools() {
     <button disabled={session.notes.is_open} on.click={session.ask_to_cut_open()}>
       <Icon name={icons.scissors}/>"Cut it open"
     </button>
-    if session.notes.best is some(best) { <ChallengeButton best={best}/> }
+    if session.notes.best is some(best) {
+      <ChallengeButton best={best} in_all={session.notes.in_all}/>
+    }
   </div>
 }
