@@ -52,7 +52,7 @@ test "the slip does the sums, and the lid marks where they lead" {
   expect tab.texts(css(".sums dd")) == ["1+1 = 2 g", "col A", "14+1 = 15 g", "row 3", "24 g"]
   expect tab.attribute(css(".marker > g"), "transform") == "translate(108 348) scale(1.2)"
   expect (tab.attribute(css(".column-ring"), "style") else "").contains("108px 552px")
-  expect (tab.attribute(css(".row-ring"), "style") else "").contains("672px 348px")
+  expect (tab.attribute(css(".row-ring"), "style") else "").contains("680px 348px")
 }
 
 test "the slip counts every tilt, and says what stopped the battery" {

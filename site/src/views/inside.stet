@@ -2,13 +2,14 @@
 import ../rules/game { Move, shortest_moves }
 import ../rules/parcel { Parcel }
 import ./plan { Plan, rim }
+import ./tracks { Start }
 
 pub view Inside(plan: Plan, packed: Parcel) {
   <rect
     class="inside"
     x={rim}
     y={rim}
-    width={plan.width() - 2.0 * rim}
+    width={plan.grid_width()}
     height={plan.height() - 2.0 * rim}
   />
   <g class="partitions">
@@ -22,7 +23,11 @@ pub view Inside(plan: Plan, packed: Parcel) {
 }
 
 pub view Route(plan: Plan, packed: Parcel) {
-  for index, move in shortest_moves(packed) key index {
+  live moves = shortest_moves(packed)
+
+  // The word keeps clear of the first leg's number.
+  <Start plan={plan} is_named_above={@moves[0].direction is :down | :right}/>
+  for index, move in @moves key index {
     <Leg plan={plan} move={move} number={index + 1}/>
   }
 }
@@ -40,7 +45,7 @@ view Leg(plan: Plan, move: Move, number: Int) {
 
 // The two halves of the lid, which fold back when they appear.
 pub view Flaps(plan: Plan) {
-  live width = plan.width() - 2.0 * rim
+  live width = plan.grid_width()
   live middle = plan.height() / 2.0
 
   <rect class="flap upper" x={rim} y={rim} width={@width} height={@middle - rim}/>

@@ -1,4 +1,7 @@
 svg {
+  --label-size: 19px;
+  --label-ground: #e3bc84;
+  --start-ink: #0f5f5b;
   display: block;
   width: 100%;
   height: auto;
@@ -19,7 +22,7 @@ text { fill: var(--print); font-weight: 700; text-anchor: middle; dominant-basel
 .coordinate { font-size: 22px; }
 .column-grams { fill: #12457e; font-size: 21px; }
 .row-grams { fill: #8a1d10; font-size: 21px; }
-tspan { font-size: 0.7em; }
+:is(.column-grams, .row-grams) tspan { font-size: 0.7em; }
 
 .column-ring, .row-ring { fill: none; stroke-width: 3; transition: translate 340ms ease-in; }
 .column-ring { stroke: var(--blue); }
@@ -27,12 +30,24 @@ tspan { font-size: 0.7em; }
 
 .cut-edge { fill: #9a6a30; }
 .darkness { fill: #21140a; }
-.hand-hole text { font-size: 13px; }
 
+/* A word in a cell is the same size on every lid, and its outline hides any line that it crosses. */
+svg :global(.cell-label) {
+  font: 700 calc(var(--label-size) / var(--zoom)) var(--font-heading);
+  text-anchor: middle;
+  dominant-baseline: central;
+  stroke: var(--label-ground);
+  stroke-width: 0.3em;
+  stroke-linejoin: round;
+  paint-order: stroke;
+}
+
+.open { --label-ground: #7d5223; --start-ink: #bfe6df; }
 .open .grid-line { stroke: #d5a666; }
 .open .hand-hole text { fill: #f3d9a8; }
 
 @media (width < 40rem) {
+  svg { --label-size: 24px; }
   .coordinate, .column-grams, .row-grams { font-size: 24px; }
   .grid-line { stroke-width: 2.5; }
 }

@@ -6,7 +6,7 @@ import ../settings
 import ./battery { Battery, Outline, Sliding }
 import ./celebration { Celebration }
 import ./inside { Flaps, Inside, Route }
-import ./plan { Plan, rim }
+import ./plan { Plan, right_rim, rim }
 import ./tracks { Tracks }
 
 pub view Lid(plan: Plan) {
@@ -15,6 +15,7 @@ pub view Lid(plan: Plan) {
   <svg
     class.open={session.notes.is_open}
     viewBox="0 0 {plan.width()} {plan.height()}"
+    style.--zoom={plan.zoom()}
     role="img"
     aria-label="The lid, {plan.grid.columns} cells by {plan.grid.rows}, with the hand hole at {@hole.name()}"
   >
@@ -59,7 +60,7 @@ view PrintedGrid(plan: Plan) {
     y = plan.corner(0, row).y
     <path class="grid-line" d="M{rim} {y}H{@far.x}"/>
     <text class="coordinate" x={rim / 2.0} y={y + @half_cell}>"{row + 1}"</text>
-    <text class="row-grams" x={@far.x + rim / 2.0} y={y + @half_cell}>
+    <text class="row-grams" x={@far.x + right_rim / 2.0} y={y + @half_cell}>
       "{far_share(row, plan.grid.rows)}" <tspan>"g"</tspan>
     </text>
   }
@@ -74,9 +75,14 @@ view HandHole(plan: Plan) {
     <rect transform={@placing} x="-40" y="-24" width="80" height="48" rx="24"/>
   </clipPath>
   <g class="hand-hole" transform={@placing}>
+    if not session.game.is_won() {
+      <text class="cell-label">
+        <tspan x="0" y="-27" dy="-0.45em">"HAND "</tspan>
+        <tspan x="0" y="26" dy="0.45em">"HOLE"</tspan>
+      </text>
+    }
     <rect class="cut-edge" x="-42" y="-27" width="84" height="53" rx="26"/>
     <rect class="darkness" x="-40" y="-23" width="80" height="47" rx="24"/>
-    if not session.game.is_won() { <text y="38">"HAND HOLE"</text> }
   </g>
   <g clip-path="url(#through-hole)"><RealBattery plan={plan}/></g>
 }
@@ -94,8 +100,8 @@ view Marker(plan: Plan, cell: Cell) {
   <g class="column-ring" style.translate="{@center.x}px {plan.height() - rim / 2.0}px">
     <rect x="-27" y="-17" width="54" height="34" rx="17"/>
   </g>
-  <g class="row-ring" style.translate="{plan.width() - rim / 2.0}px {@center.y}px">
-    <rect x="-22" y="-19" width="44" height="38" rx="17"/>
+  <g class="row-ring" style.translate="{plan.width() - right_rim / 2.0}px {@center.y}px">
+    <rect x="-24" y="-19" width="48" height="38" rx="17"/>
   </g>
   <g class="marker">
     <Sliding plan={plan} cell={cell} move={session.game.last_move}><Outline/></Sliding>

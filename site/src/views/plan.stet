@@ -4,6 +4,9 @@ import ../rules/grid { Cell, Edge, Grid }
 // The rim around the grid has room for its letters and numbers.
 pub const rim = 48.0
 
+// On the right it's wider, since a ring has to go round a row's reading.
+pub const right_rim = 64.0
+
 const grid_height = 480.0
 
 pub data Point { x: F64, y: F64 }
@@ -11,7 +14,8 @@ pub data Point { x: F64, y: F64 }
 pub data Plan { grid: Grid }
 
 pub fn Plan.cell_size(self) -> F64 { grid_height / F64(@grid.rows) }
-pub fn Plan.width(self) -> F64 { F64(@grid.columns) * @cell_size() + 2.0 * rim }
+pub fn Plan.grid_width(self) -> F64 { F64(@grid.columns) * @cell_size() }
+pub fn Plan.width(self) -> F64 { rim + @grid_width() + right_rim }
 pub fn Plan.height(self) -> F64 { grid_height + 2.0 * rim }
 
 // Things that sit in a cell are drawn for one that's 100 units wide, and scaled by this.

@@ -4,8 +4,8 @@ path { fill: none; stroke: #0f5f5b; stroke-linecap: round; }
 .bumped { stroke-width: 8; }
 .track, .bumped { animation: appear 200ms 300ms backwards; }
 
-.start path { stroke-width: 3.5; }
-.start text { fill: #0f5f5b; font-size: 14px; font-weight: 700; text-anchor: middle; }
+.start path { stroke: var(--start-ink); stroke-width: 3.5; }
+.start text { fill: var(--start-ink); }
 
 @keyframes appear {
   from { opacity: 0; }

@@ -9,15 +9,19 @@ pub view Tracks(plan: Plan) {
     (before, after) = edge.cells()
     <path class="track" d="M{plan.center(before).pair()}L{plan.center(after).pair()}"/>
   }
-  if session.game.battery != session.parcel.start {
-    <g class="start" transform={plan.place_in(session.parcel.start)}>
-      <path d="M-9 -9l18 18M9 -9l-18 18"/>
-      <text y="26">"START"</text>
-    </g>
-  }
+  if session.game.battery != session.parcel.start { <Start plan={plan}/> }
   if settings.help == :walls_too {
     for edge in session.notes.findings.bumped key edge.name() {
       <path class="bumped" d={plan.line(edge)}/>
     }
   }
+}
+
+pub view Start(plan: Plan, is_named_above: Bool = false) {
+  <g class="start" transform={plan.place_in(session.parcel.start)}>
+    <path d="M-9 -9l18 18M9 -9l-18 18"/>
+    <text class="cell-label" y={if is_named_above { -30 } else { 30 }}>
+      "START"
+    </text>
+  </g>
 }
