@@ -50,6 +50,8 @@ main {
 
 @media (width < 40rem) {
   .page { padding: 0.6rem; }
+  .leaflet:has(table) { padding-inline: 0.6rem; }
+  .leaflet :is(th, td) { min-width: 0; padding-inline: 0.15rem; }
 }
 
 @media (prefers-reduced-motion: reduce) {

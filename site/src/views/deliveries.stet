@@ -43,8 +43,8 @@ fn status(notes: Progress) -> Text {
 pub view Deliveries(on.choose) {
   live rows = depot.begun.map(ordered => delivery(ordered, depot.progress_on(ordered)))
   live columns = [
-    data_table.column("title", "Parcel"),
-    data_table.column("status", "Status"),
+    data_table.column("title", "Parcel", cell_class: "wrap"),
+    data_table.column("status", "Status", cell_class: "wrap"),
     data_table.column("best", "Best", numeric: true),
     data_table.column("par", "Par", numeric: true),
     data_table.column("in_all", "In all", numeric: true),

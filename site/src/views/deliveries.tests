@@ -1,4 +1,4 @@
-import test_tabs { css, open_tab }
+import test_tabs { css, open_tab, wait }
 import ../helpers { score, shortest_route, tilt }
 
 with test_tabs
@@ -27,4 +27,14 @@ test "the log lists each parcel that was begun, and leads back to it" {
   expect tab.count(css("tbody .earned")) == 2
   tab.click("Large No. 1")
   expect tab.count(css("dialog")) == 0 and score(tab) == ["6", "5", "6"]
+}
+
+test "on a phone, the log shows all its columns" {
+  tab = open_tab("/?parcel=enormous-20270108")
+  tab.resize(390, 800)
+  tilt(tab, "up")
+  tab.click("Delivery log")
+  wait(1s)
+  (stars, leaflet) = (tab.bounding_box(css("tbody .stars")), tab.bounding_box(css("dialog header")))
+  expect stars.x + stars.width <= leaflet.x + leaflet.width
 }
