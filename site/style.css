@@ -12,6 +12,7 @@
   --red: #c53b28;
   --blue: #1d5a9e;
   --yellow: #ffc93c;
+  --violet: #5f2c9e;
   --font-heading: "Avenir Next Condensed", "Arial Narrow", "Liberation Sans Narrow", "Roboto Condensed", sans-serif-condensed, sans-serif;
   --font-typed: ui-monospace, Menlo, Consolas, "Liberation Mono", monospace;
 }
@@ -39,7 +40,8 @@ dialog h2 { font: 700 1.45rem / 1.1 var(--font-heading); letter-spacing: 0.02em;
 main {
   display: grid;
   grid-template-columns: minmax(0, 1fr) 21rem;
-  align-items: center;
+  /* The slip grows with a plan, which mustn't move the buttons. */
+  align-items: start;
   gap: 1.25rem;
 }
 

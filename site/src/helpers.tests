@@ -15,6 +15,7 @@
 import test_tabs { BrowserTab, css, open_blank_tab, wait }
 import ./rules/grid { Cell, Edge }
 import ./rules/order { BoxSize, Order }
+import ./rules/samples { at }
 
 pub const shortest_route = "left down left down right"
 
@@ -112,3 +113,35 @@ pub fn path_across(size: BoxSize, edge: Edge) -> Text {
     :vertical => "M{x - cell_width(size)} {y}L{x} {y}"
   }
 }
+
+pub fn press_each(tab: BrowserTab, keys: Str) {
+  for key in keys.words() { tab.press(key) }
+}
+
+// Rings a cell of a Large box, by the keys.
+pub fn ring(tab: BrowserTab, name: Str) {
+  press_each(tab, "i i i j j j j " + "l ".repeat(at(name).column) + "k ".repeat(at(name).row))
+}
+
+// Pencils the wall on one side of a cell of a Large box, and leaves no ring.
+pub fn pencil(tab: BrowserTab, name: Str, side: Str) {
+  ring(tab, name)
+  press_each(tab, "shift+{side} escape")
+}
+
+// These are the partitions that the shortest route meets.
+pub fn pencil_three_walls(tab: BrowserTab) {
+  pencil(tab, "B2", "right")
+  pencil(tab, "C3", "down")
+  pencil(tab, "C4", "right")
+}
+
+pub fn is_planning(tab: BrowserTab) -> Bool { tab.count(css(".planning [aria-pressed=true]")) == 1 }
+
+pub fn plan(tab: BrowserTab, directions: Str) {
+  if not is_planning(tab) { tab.click("Plan a route") }
+  for direction in directions.words() { tab.click("Plan a tilt {direction}") }
+}
+
+pub fn stops(tab: BrowserTab) -> Text { tab.texts(css(".steps b")).join(" ") }
+pub fn plan_note(tab: BrowserTab) -> Text { tab.texts(css(".plan-note")).join("") }

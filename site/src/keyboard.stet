@@ -1,5 +1,6 @@
 import browser
 import widgets/shortcuts { Command }
+import ./planner
 import ./rules/grid { Direction }
 import ./session
 
@@ -9,6 +10,8 @@ pub type Shortcut =
   | move_ring(Direction)
   | rub_out_ring
   | start_over
+  | plan
+  | take_back
 
 pub const commands: List<Command<Shortcut>> = [
   Command { id: :tilt(:up), label: "Tilt up", keys: "up" },
@@ -25,6 +28,8 @@ pub const commands: List<Command<Shortcut>> = [
   Command { id: :move_ring(:right), label: "Ring right", keys: "l" },
   Command { id: :rub_out_ring, label: "Rub out the ring", keys: "escape" },
   Command { id: :start_over, label: "Start over", keys: "r" },
+  Command { id: :plan, label: "Plan a route", keys: "p" },
+  Command { id: :take_back, label: "Take back", keys: "backspace" },
 ]
 
 var listener = shortcuts.Listener()
@@ -35,11 +40,13 @@ pub fn press(event: KeyEvent) {
   // A key that's held down mustn't run up the score.
   if event.repeat { return }
   match shortcut {
-    :tilt(direction) => session.tilt(direction)
+    :tilt(direction) => planner.steer(direction)
     :pencil(side) => session.pencil_beside(side)
     :move_ring(direction) => session.move_ring(direction)
     :rub_out_ring => session.rub_out_ring()
     :start_over => session.start_over()
+    :plan => planner.toggle()
+    :take_back => planner.take_back()
   }
 }
 

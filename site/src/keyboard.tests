@@ -1,13 +1,9 @@
-import test_tabs { BrowserTab, css, open_tab }
-import ./helpers { open_parcel, pencil_marks, placed_in, score, shortest_route }
+import test_tabs { css, open_tab }
+import ./helpers { open_parcel, pencil_marks, placed_in, press_each, score, shortest_route }
 import ./rules/grid { Cell, Direction }
 import ./rules/order { BoxSize, Order }
 
 with test_tabs
-
-fn press_each(tab: BrowserTab, keys: Str) {
-  for key in keys.words() { tab.press(key) }
-}
 
 test "the arrows tilt until the battery is out, and R starts over" {
   tab = open_tab("/")

@@ -1,17 +1,20 @@
 // The packing slip, which keeps the score and does the sums.
 import icons { Icon }
 import ../depot
+import ../planner
 import ../rules/assistance { Assistance }
 import ../rules/grid { column_letter }
 import ../session
 import ../settings
 import ./challenge { ChallengeButton }
 import ./outcome { Outcome }
+import ./planning { Planning }
 
 pub view Slip() {
   <aside aria-label="Packing slip">
     <Score/>
     <p class="commentary" role="status">{session.remark}</p>
+    if planner.is_offered { <Planning/> }
     if session.game.is_won() or session.notes.is_open {
       <Outcome/>
     } else {
@@ -76,7 +79,11 @@ view HelpChoice() {
 view Tips() {
   <ul class="tips">
     <li><Icon name={icons.pencil}/>"Tap a grid line to pencil in a wall."</li>
-    <li class="wide-only"><Icon name={icons.keyboard}/>"Arrows tilt. With Shift, they pencil."</li>
+    <li class="wide-only">
+      <Icon name={icons.keyboard}/>
+      if planner.is_on { "Arrows plan. " } else { "Arrows tilt. " }
+      "With Shift, they pencil."
+    </li>
   </ul>
 }
 

@@ -128,6 +128,11 @@
 .tilt.left { --turn: -90deg; left: calc(50% - var(--lid-width) / 2 - 8cqw); top: 37cqw; }
 .tilt.right { --turn: 90deg; left: calc(50% + var(--lid-width) / 2 + 8cqw); top: 37cqw; }
 
+/* While a route is being planned, the box says so, and the arrows are hollow. */
+.is-planning .caution { border-color: #fff; background: var(--violet); color: #fff; font-size: max(3cqw, 1rem); }
+.is-planning .tilt { border: 3px dashed var(--violet); color: var(--violet); }
+.is-planning .tilt :global(svg) { fill: none; }
+
 /* On a phone the carton takes the whole width, and the buttons line up under the thumbs. */
 @media (width < 40rem) {
   .floor { --lid-width: 98cqw; padding-block: 23cqw 0; }

@@ -1,6 +1,7 @@
 // The carton on the floor, with a button to tip it each way.
 import icons { Icon }
 import ../depot
+import ../planner
 import ../rules/grid { Direction }
 import ../session
 import ./dials { Dials }
@@ -11,7 +12,7 @@ import ./plan { Plan }
 pub view Stage() {
   live layout = Plan { grid: session.parcel.carton.grid }
 
-  <section class="stage" aria-label="The parcel">
+  <section class="stage" class.is-planning={planner.is_on} aria-label="The parcel">
     <div class="floor" style.--aspect={@layout.width() / @layout.height()}>
       <div class="rig">
         <Dials readings={session.readings}/>
@@ -26,9 +27,9 @@ pub view Stage() {
         for direction in [Direction.left, :up, :down, :right] {
           <button
             class="plain tilt {direction.name}"
-            aria-label="Tilt {direction.name}"
+            aria-label="{if planner.is_on { "Plan a tilt" } else { "Tilt" }} {direction.name}"
             aria-disabled={session.game.is_won()}
-            on.click={session.tilt(direction)}
+            on.click={planner.steer(direction)}
           >
             <Icon name={icons.arrow_big_up}/>
           </button>
@@ -54,7 +55,9 @@ view Front() {
       <Icon name={icons.arrow_up_from_line}/>
       <Icon name={icons.wine}/>
     </span>
-    <span class="caution">"Do not tilt"</span>
+    <span class="caution">
+      if planner.is_on { "Planning" } else { "Do not tilt" }
+    </span>
     <span class="sticker"><b>{depot.current.title()}</b>"Contents: 1 × AA"</span>
   </div>
 }
