@@ -1,7 +1,7 @@
 // The inside of a carton that has been opened.
 import ../rules/game { Move, shortest_moves }
 import ../rules/parcel { Parcel }
-import ./plan { Plan, rim }
+import ./plan { Plan, heading, rim }
 import ./tracks { Start }
 
 pub view Inside(plan: Plan, packed: Parcel) {
@@ -34,12 +34,12 @@ pub view Route(plan: Plan, packed: Parcel) {
 
 // Each leg keeps to its own right, so that two in the same lane don't hide each other.
 view Leg(plan: Plan, move: Move, number: Int) {
-  live heading = (Int(move.direction) - 1) * 90
+  live turn = heading(move.direction)
   live end = move.length() * 100 - 14
 
-  <g class="leg" transform="{plan.place_in(move.from)} rotate({@heading})">
+  <g class="leg" transform="{plan.place_in(move.from)} rotate({@turn})">
     <path d="M12 14H{@end}m-10 -8l10 8l-10 8"/>
-    <g transform="translate(46 14) rotate({-@heading})"><circle r="17"/><text>"{number}"</text></g>
+    <g transform="translate(46 14) rotate({-@turn})"><circle r="17"/><text>"{number}"</text></g>
   </g>
 }
 

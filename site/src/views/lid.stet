@@ -1,10 +1,12 @@
 // The top of the carton, which is also the player's map.
+import ../planner
 import ../rules/grid { Cell, column_letter }
 import ../rules/scales { far_share }
 import ../session
 import ../settings
 import ./battery { Battery, Outline, Sliding }
 import ./celebration { Celebration }
+import ./ghost { GhostRoute }
 import ./inside { Flaps, Inside, Route }
 import ./plan { Plan, right_rim, rim }
 import ./tracks { Tracks }
@@ -35,6 +37,7 @@ pub view Lid(plan: Plan) {
     } else if session.marked_cell is some(cell) {
       <Marker plan={plan} cell={cell}/>
     }
+    if planner.ghost is some(ghost) { <GhostRoute plan={plan} ghost={ghost}/> }
   </svg>
 }
 

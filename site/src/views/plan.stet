@@ -1,5 +1,5 @@
 // Where things go in the picture of the lid, in the units of its viewBox.
-import ../rules/grid { Cell, Edge, Grid }
+import ../rules/grid { Cell, Direction, Edge, Grid }
 
 // The rim around the grid has room for its letters and numbers.
 pub const rim = 48.0
@@ -46,6 +46,9 @@ pub fn Plan.line(self, edge: Edge) -> Text {
 pub fn Plan.place_in(self, cell: Cell) -> Text {
   "translate({@center(cell).pair()}) scale({@zoom()})"
 }
+
+// The degrees by which to turn a drawing that points right.
+pub fn heading(direction: Direction) -> Int { (Int(direction) - 1) * 90 }
 
 pub fn Point.pair(self) -> Text { "{@x.to_fixed(0)} {@y.to_fixed(0)}" }
 
