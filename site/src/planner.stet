@@ -12,7 +12,7 @@ pub var planned: Itinerary? = none
 pub live is_on = @planned is not none
 pub live is_offered = not session.notes.is_open and not session.game.is_won()
 
-live now = Scene {
+pub live now = Scene {
   order: depot.current,
   game: session.game,
   notes: session.notes,

@@ -10,6 +10,11 @@ pub data Chart { carton: Carton, ringed: Cell?, marked: Cell? }
 // There's a move for each step, up to the first stop at the hand hole.
 pub data Ghost { moves: List<Move>, cell: Cell, is_out: Bool }
 
+// Whether the ghost starts away from a marked battery.
+pub fn Chart.is_ring_astray(self) -> Bool {
+  @ringed is not none and @marked is not none and @ringed != @marked
+}
+
 pub fn Chart.ghost(self, steps: [Direction]) -> Ghost? {
   spec start = if @ringed is none { @marked } else { @ringed }
   claim (result is none) == (start is none)

@@ -13,7 +13,7 @@ pub view Planning() {
       }
     </div>
     if planner.planned is some(planned) {
-      <p class="plan-note" role="status">{planned.describe(planner.lid)}</p>
+      <p class="plan-note" role="status">{planned.describe(planner.now)}</p>
       if not planned.steps.is_empty() { <Steps steps={planned.steps}/> }
     }
   </div>
