@@ -24,6 +24,7 @@ var resumed = Order.from_code(@last_played.value) else first_order
 
 live linked = Order.from_code(router.query("parcel") else @resumed.code())
 
+pub live is_loading = @saved.is_loading
 pub live is_link_broken = @linked is none
 pub live current = @linked else @resumed
 

@@ -12,6 +12,7 @@ pub type Shortcut =
   | start_over
   | plan
   | take_back
+  | run_or_stop
 
 pub const commands: List<Command<Shortcut>> = [
   Command { id: :tilt(:up), label: "Tilt up", keys: "up" },
@@ -30,6 +31,7 @@ pub const commands: List<Command<Shortcut>> = [
   Command { id: :start_over, label: "Start over", keys: "r" },
   Command { id: :plan, label: "Plan a route", keys: "p" },
   Command { id: :take_back, label: "Take back", keys: "backspace" },
+  Command { id: :run_or_stop, label: "Tilt for real, or stop", keys: "g" },
 ]
 
 var listener = shortcuts.Listener()
@@ -47,6 +49,7 @@ pub fn press(event: KeyEvent) {
     :start_over => session.start_over()
     :plan => planner.toggle()
     :take_back => planner.take_back()
+    :run_or_stop => planner.run_or_stop()
   }
 }
 

@@ -1,5 +1,6 @@
-// Planning a route, which is never saved.
+// Planning a route, which is never saved, and tilting it for real.
 import ./depot
+import ./rules/game { Move }
 import ./rules/grid { Direction }
 import ./rules/itinerary { Itinerary }
 import ./rules/scene { Scene }
@@ -10,6 +11,8 @@ import ./settings
 pub var planned: Itinerary? = none
 
 pub live is_on = @planned is not none
+pub live is_running = @planned is some(planned) and planned.is_running()
+pub live can_run = next_move() is not none
 pub live is_offered = not session.notes.is_open and not session.game.is_won()
 
 pub live now = Scene {
@@ -29,6 +32,21 @@ task end_planning {
   @planned = none
 }
 
+task interrupt_run {
+  run while session.is_asking or (@planned?.is_disturbed(@now) else false)
+
+  stop()
+}
+
+task keep_running {
+  run while @is_running
+
+  loop {
+    await sleep(500ms)
+    tilt_next()
+  }
+}
+
 pub fn toggle() {
   @planned = if @is_offered and not @is_on { Itinerary(depot.current) } else { none }
 }
@@ -45,4 +63,25 @@ fn add_step(direction: Direction) {
 
 pub fn take_back() {
   if edit @planned is some(planned) { planned.take_back() }
+}
+
+pub fn run_or_stop() {
+  if @is_running { stop() } else { tilt_next() }
+}
+
+pub fn stop() {
+  if edit @planned is some(planned) { planned.stop() }
+}
+
+fn next_move() -> Move? {
+  // A tilt does nothing until the saves have been read, which would pass for a surprise.
+  if depot.is_loading { none } else { @planned?.next_move(@now) }
+}
+
+fn tilt_next() {
+  move = next_move() else return
+  session.tilt(move.direction)
+  if not settings.help.marks_battery { session.ring(move.to) }
+  after = @now
+  if edit @planned is some(planned) { planned.check_off(move.to, after) }
 }

@@ -35,6 +35,8 @@ live pencil_cell = @ringed else @marked_cell else Cell { column: 0, row: 0 }
 // The way that the carton is tipped just now. This is only for show.
 pub var leaning: Direction? = none
 
+pub live is_asking = ask_to_cut_open.running or ask_to_discard_save.running
+
 task forget_ring {
   restart on depot.current
 
@@ -116,6 +118,7 @@ pub fn move_ring(direction: Direction) {
   @ringed = if @parcel.carton.grid.has(next) { next } else { @pencil_cell }
 }
 
+pub fn ring(cell: Cell) { @ringed = cell }
 pub fn rub_out_ring() { @ringed = none }
 
 fn make_noise(was_open: Bool) {

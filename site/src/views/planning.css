@@ -5,6 +5,7 @@ button { padding-inline: 0.2rem; white-space: nowrap; touch-action: manipulation
 button[aria-pressed="true"] { background: var(--violet); color: #fff; }
 
 p { margin: 0; color: var(--violet); font-weight: 600; line-height: 1.3; }
+.astray { color: var(--faint-ink); font-weight: 400; }
 
 .steps { display: grid; grid-template-columns: repeat(auto-fill, minmax(3.5rem, 1fr)); gap: 0.15rem; margin: 0; padding: 0; list-style: none; }
 li { margin: 0; border-radius: 0.3rem; background: #e4d7f5; font-size: 0.82rem; text-align: center; white-space: nowrap; }

@@ -7,13 +7,26 @@ pub view Planning() {
     <div class="plan-tools">
       <button aria-pressed={planner.is_on} on.click={planner.toggle()}>"Plan a route"</button>
       if planner.planned is some(planned) {
-        <button aria-disabled={planned.steps.is_empty()} on.click={planner.take_back()}>
+        <button
+          aria-disabled={planned.steps.is_empty() or planner.is_running}
+          on.click={planner.take_back()}
+        >
           "Take back"
+        </button>
+        <button
+          class="primary"
+          aria-disabled={not planner.can_run}
+          on.click={planner.run_or_stop()}
+        >
+          if planner.is_running { "Stop" } else { "Tilt for real" }
         </button>
       }
     </div>
     if planner.planned is some(planned) {
       <p class="plan-note" role="status">{planned.describe(planner.now)}</p>
+      if planner.lid.is_ring_astray() {
+        <p class="astray">"It can't be run until the battery is in the ring."</p>
+      }
       if not planned.steps.is_empty() { <Steps steps={planned.steps}/> }
     }
   </div>
