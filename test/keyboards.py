@@ -2,7 +2,7 @@
 """The letter keys in other layouts. A page test can't give a key's place apart from its character."""
 import json
 
-from support.chromium import run_checks
+from support.chromium import IN_ALL, IS_PLANNING, run_checks
 
 RING = "document.querySelector('.ring')?.getAttribute('transform')"
 MARKER = "document.querySelector('.marker > g').getAttribute('transform')"
@@ -25,43 +25,45 @@ def placed_in(cell):
     return f"translate({108 + 120 * column} {108 + 120 * row}) scale(1.2)"
 
 
-def type_key(tab, character, place):
-    for kind in ["keyDown", "keyUp"]:
-        tab.call("Input.dispatchKeyEvent", type=kind, key=character, code=place)
-
-
 def russian_goes_by_place_and_dvorak_by_letter(tab):
-    type_key(tab, "д", "KeyL")
+    tab.type_key("д", "KeyL")
     tab.expect(RING, placed_in("E2"))
     tab.tilt("left")
-    type_key(tab, "к", "KeyR")
+    tab.type_key("к", "KeyR")
     tab.expect(MARKER, placed_in("D2"))
     assert tab.tilts() == 0
 
     tab.tilt("left")
-    type_key(tab, "p", "KeyR")
+    tab.type_key("p", "KeyR")
     assert (tab.tilts(), tab.run(MARKER), tab.run(RING)) == (1, placed_in("C2"), None)
-    type_key(tab, "r", "KeyO")
+    tab.type_key("r", "KeyO")
     assert (tab.tilts(), tab.run(MARKER)) == (0, placed_in("D2"))
 
 
-def effect_of(tab, **key):
-    """The tilts and the ring after this key, in a game that's one tilt in, with the battery at C2."""
+def send(tab, **key):
     # The event is made by hand, since the DevTools protocol can't hold AltGr.
     event = f"new KeyboardEvent('keydown', {json.dumps({'bubbles': True, **key})})"
     tab.run(f"document.querySelector('main').dispatchEvent({event})")
-    tilts, ring = tab.tilts(), tab.run(RING)
+
+
+def effect_of(tab, **key):
+    """The tilts, ring and planning after this key, in a game that's one tilt in, at C2."""
+    send(tab, **key)
+    tilts, ring, is_planning = tab.tilts(), tab.run(RING), tab.run(IS_PLANNING)
+    if is_planning:
+        tab.click("Plan a route")
     if ring:
-        type_key(tab, "Escape", "Escape")
+        tab.type_key("Escape", "Escape")
     if tilts == 0:
         tab.tilt("left")
-    return tilts, ring
+    return tilts, ring, is_planning
 
 
 def a_key_goes_by_its_place_only_outside_ascii_and_never_with_a_modifier(tab):
-    nothing = (1, None)
-    effects = {"i": (1, placed_in("C1")), "j": (1, placed_in("B2")), "k": (1, placed_in("C3")),
-               "l": (1, placed_in("D2")), "r": (0, None)}
+    nothing = (1, None, False)
+    effects = {"i": (1, placed_in("C1"), False), "j": (1, placed_in("B2"), False),
+               "k": (1, placed_in("C3"), False), "l": (1, placed_in("D2"), False),
+               "r": (0, None, False), "p": (1, None, True)}
     tab.tilt("left")
     for layout, characters in LAYOUTS.items():
         for character, place, on_us in zip(characters, PLACES, LAYOUTS["US"], strict=True):
@@ -73,11 +75,31 @@ def a_key_goes_by_its_place_only_outside_ascii_and_never_with_a_modifier(tab):
                 found = effect_of(tab, key=character, code=place, **{held: True})
                 assert found == nothing, (layout, place, held)
 
-    for character, place in [("ł", "KeyL"), ("®", "KeyR")]:
+    for character, place in [("ł", "KeyL"), ("®", "KeyR"), ("þ", "KeyP")]:
         assert effect_of(tab, key=character, code=place, modifierAltGraph=True) == nothing, place
+
+
+def runs_a_plan(tab, **key):
+    tab.type_key("Escape", "Escape")
+    tab.plan("up")
+    before = tab.run(IN_ALL)
+    send(tab, **key)
+    return tab.run(IN_ALL) > before
+
+
+def so_does_the_key_that_runs_a_plan(tab):
+    for layout, characters in LAYOUTS.items():
+        for character, place, on_us in zip(characters, PLACES, LAYOUTS["US"], strict=True):
+            is_g = (character if character.isascii() else on_us) == "g"
+            assert runs_a_plan(tab, key=character, code=place) == is_g, (layout, place)
+            for held in ["ctrlKey", "altKey", "metaKey", "shiftKey"] if is_g else []:
+                assert not runs_a_plan(tab, key=character, code=place, **{held: True}), (layout, held)
+
+    assert not runs_a_plan(tab, key="ŋ", code="KeyG", modifierAltGraph=True)
 
 
 run_checks(
     russian_goes_by_place_and_dvorak_by_letter,
     a_key_goes_by_its_place_only_outside_ascii_and_never_with_a_modifier,
+    so_does_the_key_that_runs_a_plan,
 )

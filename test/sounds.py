@@ -115,6 +115,16 @@ def the_other_choices_and_an_open_box_rattle_twice_a_cell(tab):
     expect_two_rattles_a_cell(wander(tab, f"up {SHORTEST_ROUTE}".split()))
 
 
+def a_plan_is_silent_and_its_run_sounds_like_tilts_by_hand(tab):
+    by_hand = hear(tab, "right down up")
+    tab.start_over()
+    tab.plan("right down up left")
+    tab.click("Take back")
+    assert tab.run("tones") == [], "planning played a tone"
+    tab.click("Tilt for real")
+    tab.expect("tones", by_hand)
+
+
 def with_sound_off_not_even_a_win_is_heard(tab):
     tab.click("Sound")
     assert hear(tab, SHORTEST_ROUTE) == [], "a tone was played with Sound off"
@@ -144,6 +154,7 @@ run_checks(
     slides_of_one_cell_and_two_sound_alike_with_nothing,
     with_nothing_a_sealed_box_tells_only_whether_the_battery_moved,
     the_other_choices_and_an_open_box_rattle_twice_a_cell,
+    a_plan_is_silent_and_its_run_sounds_like_tilts_by_hand,
     with_sound_off_not_even_a_win_is_heard,
     turning_sound_off_cuts_the_fanfare_short,
     whichever_tab_turns_sound_off_no_tone_is_left_to_come,

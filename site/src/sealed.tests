@@ -3,7 +3,9 @@
 import json
 import random
 import test_tabs { BrowserTab, css }
-import ./helpers { in_all, open_parcel, path_across, path_along, paths, placed_in, said, score }
+import ./helpers {
+  in_all, open_parcel, path_across, path_along, paths, placed_in, press_each, said, score,
+}
 import ./rules/assistance { Assistance }
 import ./rules/commentary
 import ./rules/game { Game }
@@ -135,6 +137,23 @@ test "with nothing marked, a box looks the same wherever its battery is" {
   expect tab.texts(css(".caption")) == ["{notes.tilts.size} tilts par {packed.par()}", said(tab)]
 }
 
+test "with nothing marked, a plan and its run look the same wherever the battery is" {
+  set_time_limit(120s)
+
+  // The ring is put on E2, which is right for just the first of these.
+  pages = ["right", "left"].map(first => {
+    tab = open_parcel(Order { size: :large, number: 1 }, browser: first)
+    tab.click("Nothing")
+    press_each(tab, "{first} l l l l k p up left down")
+    planned = read_back(tab, changing_parts(:scales_only))
+    tab.press("g")
+    expect in_all(tab) == "2" and tab.count(css(".ghost-stop")) == 2
+    planned + read_back(tab, changing_parts(:scales_only))
+  })
+
+  expect pages[0] == pages[1]
+}
+
 // Each pair was found by searching for parcels with the same start, hand hole and par, and mostly
 // different partitions.
 test "two sealed boxes look the same until the battery meets a difference" {
@@ -171,7 +190,13 @@ test "two sealed boxes look the same until the battery meets a difference" {
     tab.store_file("parcels/{ordered.code()}", json.encode(notes).bytes)
     tab.reload()
     expect score(tab)[0] == "{notes.tilts.size}"
-    read_back(tab, "h2, .sticker, .tick")
+    played = read_back(tab, "h2, .sticker, .tick")
+
+    // The ghost goes where the battery hasn't been.
+    press_each(tab, "r p i j left down right up left up right down")
+    expect tab.count(css(".ghost-stop")) > 0
+    played
+      + [".planning", ".ghost-route"].flat_map(part => tab.texts(css(part)) + shapes(tab, part))
   })
 
   expect pages[0] == pages[1]

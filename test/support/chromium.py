@@ -13,6 +13,9 @@ import time
 
 SCORE = """[...document.querySelectorAll('.score > :not(.in-all) dd')]
     .map(it => it.textContent).join(' ')"""
+IN_ALL = "parseInt(document.querySelector('.in-all dd').textContent)"
+IS_PLANNING = "document.querySelector('.is-planning') !== null"
+STEPS = "document.querySelectorAll('.steps li').length"
 
 
 class Chromium:
@@ -68,6 +71,18 @@ class Tab:
         for arrow, kind in itertools.product(arrows.split(), ["keyDown", "keyUp"]):
             self.call("Input.dispatchKeyEvent", type=kind, key=f"Arrow{arrow.title()}",
                       modifiers=8 if shift else 0)
+
+    def type_key(self, character, place=""):
+        for kind in ["keyDown", "keyUp"]:
+            self.call("Input.dispatchKeyEvent", type=kind, key=character, code=place)
+
+    def plan(self, directions):
+        """Begins a new plan with these steps."""
+        if self.run(IS_PLANNING):
+            self.type_key("p")
+        self.type_key("p")
+        self.press(directions)
+        self.expect(STEPS, len(directions.split()))
 
     def click(self, label):
         control = f"""[...document.querySelectorAll('a, button')]
