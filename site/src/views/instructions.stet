@@ -1,5 +1,6 @@
 import widgets/shortcuts
 import ../keyboard
+import ../rules/itinerary { max_steps }
 import ../rules/scales { battery_grams }
 
 pub view Instructions() {
@@ -29,7 +30,20 @@ pub view Instructions() {
     <li>
       <b>"Make par. "</b>
       "That's the fewest tilts possible, and earns three stars. Up to twice as many earns two. "
-      "Starting over puts the battery back and keeps your map, so explore as much as you like."
+      "Starting over puts the battery back and keeps your map. But “In all” counts every tilt of "
+      "the sealed box, over all your tries."
+    </li>
+    <li>
+      <b>"Plan a route. "</b>
+      "While that's on, the arrows move a ghost battery, and cost no tilts. It starts at your ring, "
+      "or else at the marked battery, and knows only the walls on the lid, right or wrong. A plan "
+      "holds {max_steps} steps, and “Take back” removes the last."
+    </li>
+    <li>
+      <b>"Tilt for real. "</b>
+      "That runs your plan, until the battery stops somewhere that you didn't expect. If you stop "
+      "it or change anything, the rest is dropped. With “Nothing” marked, each press makes one tilt "
+      "and moves your ring as planned, and it's up to you to check the scales."
     </li>
   </ol>
   <details>
