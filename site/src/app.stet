@@ -3,6 +3,7 @@ import widgets/toasts
 import widgets/tooltips
 import ./depot
 import ./keyboard
+import ./planner
 import ./rules/progress { Progress }
 import ./session
 import ./sound
@@ -22,6 +23,9 @@ claim before depot.discard_save(discarded) { session.agrees_to_discard(discarded
 
 // Only a tilt plays a tone, and `tilt` has the claim that Sound is on.
 claim never uses sound.play except [session.tilt]
+
+// The box is tilted only by hand, or as a plan allows.
+claim never uses Progress.tilt except [planner.steer, planner.tilt_next]
 
 view Page() {
   <div class="page light" on.keydown={keyboard.press(event)}>

@@ -48,6 +48,8 @@ task keep_running {
 }
 
 pub fn toggle() {
+  claim never uses depot.save
+
   @planned = if @is_offered and not @is_on { Itinerary(depot.current) } else { none }
 }
 
@@ -57,11 +59,15 @@ pub fn steer(direction: Direction) {
 }
 
 fn add_step(direction: Direction) {
+  claim never uses depot.save
+
   shown = @lid
   if edit @planned is some(planned) { planned.add(shown, direction) }
 }
 
 pub fn take_back() {
+  claim never uses depot.save
+
   if edit @planned is some(planned) { planned.take_back() }
 }
 
@@ -79,6 +85,13 @@ fn next_move() -> Move? {
 }
 
 fn tilt_next() {
+  // The game changes only by one ordinary tilt, which is the one that the plan allows.
+  claim never uses depot.save except [session.tilt]
+  claim session.tilt.calls.size <= 1
+  claim before session.tilt(direction) {
+    last next_move returned some(move) and move.direction == direction
+  }
+
   move = next_move() else return
   session.tilt(move.direction)
   if not settings.help.marks_battery { session.ring(move.to) }

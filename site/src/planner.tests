@@ -95,6 +95,14 @@ test "the end of planning drops the plan" {
   expect is_planning(tab) == (ending != :cut_open) and stops(tab) == ""
 }
 
+test "a plan from a ring that's off the next parcel's lid is just dropped" {
+  tab = open_parcel(Order { size: :absurd, number: 1 })
+  press_each(tab, "l p left down")
+  tab.click("Large")
+  press_each(tab, "p left")
+  expect stops(tab) == "A2"
+}
+
 fn is_at(tab: BrowserTab, mark: Str, name: Str) -> Bool {
   tab.attribute(css(mark), "transform") == placed_in(:large, at(name))
 }

@@ -110,6 +110,8 @@ pub fn Itinerary.check_off(edit self, planned: Cell, now: Scene) {
 // Whether the parcel, its game, the pencil, the ring or the choice of marks has changed under a
 // run.
 pub fn Itinerary.is_disturbed(self, now: Scene) -> Bool {
+  claim if @phase is :running(run) { result == (run.left != now) } else { not result }
+
   @phase is :running(run) and run.left != now
 }
 
