@@ -154,6 +154,21 @@ test "with nothing marked, a plan and its run look the same wherever the battery
   expect pages[0] == pages[1]
 }
 
+test "with nothing marked, a map looks the same whichever of its walls the battery went through" {
+  set_time_limit(120s)
+
+  // There's a wall on each side of D2, where the battery starts.
+  pages = ["left", "down", "right"].map(direction => {
+    tab = open_parcel(Order { size: :large, number: 1 }, browser: direction)
+    press_each(tab, "shift+left shift+down shift+right shift+up")
+    tab.click("Nothing")
+    tab.press(direction)
+    read_back(tab, changing_parts(:scales_only))
+  })
+
+  expect pages[0] == pages[1] and pages[1] == pages[2]
+}
+
 // Each pair was found by searching for parcels with the same start, hand hole and par, and mostly
 // different partitions.
 test "two sealed boxes look the same until the battery meets a difference" {

@@ -5,6 +5,7 @@ import ./depot
 import ./rules/commentary
 import ./rules/game { Game }
 import ./rules/grid { Cell, Direction }
+import ./rules/mistakes
 import ./rules/order { Order }
 import ./rules/packer
 import ./rules/rattle
@@ -18,6 +19,7 @@ pub live parcel = packer.pack(depot.current)
 pub live game = Game.replay(@parcel, @notes.tilts)
 pub live readings = @game.readings()
 pub live remark = commentary.describe(@game, settings.help, @notes.is_open)
+pub live crossed_out = mistakes.crossed_out(@notes, @parcel.carton, settings.help)
 
 // Where the scales put the battery, unless the player would rather work that out.
 pub live marked_cell = if settings.help.marks_battery {

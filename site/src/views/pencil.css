@@ -16,6 +16,8 @@ path { fill: none; stroke: var(--graphite); stroke-linecap: round; stroke-linejo
 
 .penciled { stroke-width: 4; stroke-dasharray: 1; opacity: 0.88; animation: sketch 260ms ease-out; }
 .wrong { stroke: #ff8a75; stroke-width: 3.5; }
+.cross path { stroke: #b3200f; stroke-width: 6; }
+.cross .outline { stroke: var(--paper); stroke-width: 11; }
 .pending { stroke: #fffaeb; stroke-width: 12; opacity: 0.55; }
 .ring { stroke-width: 3.5; }
 

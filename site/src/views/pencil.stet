@@ -5,6 +5,8 @@ import ../rules/stroke { Spot, Stroke }
 import ../session
 import ./plan { Plan, rim }
 
+const cross_shape = "M-13 -13L13 13M13 -13L-13 13"
+
 pub view Pencil(plan: Plan) {
   // While no pointer is pressed, the stroke is the tap that a hovering mouse would make.
   var pending: Stroke? = none
@@ -51,6 +53,7 @@ pub view Pencil(plan: Plan) {
       is_wrong = session.notes.is_open and not session.parcel.carton.partitions.has(edge)
       <path class="penciled" class.wrong={is_wrong} d={hand_drawn(plan, edge)} pathLength="1"/>
     }
+    for edge in session.crossed_out key edge.name() { <Cross plan={plan} edge={edge}/> }
     if @pending is some(pending) {
       for edge in pending.edges(plan.grid) key edge.name() {
         <path class="pending" d={plan.line(edge)}/>
@@ -64,6 +67,15 @@ pub view Pencil(plan: Plan) {
       />
     }
   </svg>
+}
+
+// A cross is the same size on every lid, and its pale outline sets it off from the wall.
+view Cross(plan: Plan, edge: Edge) {
+  (start, end) = plan.ends(edge)
+  <g class="cross" transform="translate({start.halfway_to(end).pair()})">
+    <path class="outline" d={cross_shape}/>
+    <path d={cross_shape}/>
+  </g>
 }
 
 // The browser's own offsets follow the lid as it leans, which `event.x` and `event.y` don't.

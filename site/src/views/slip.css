@@ -34,6 +34,9 @@ dl, dd, p { margin: 0; }
 /* This keeps its height, so that the buttons below don't jump about. */
 .commentary { min-height: 3lh; font-size: 1rem; line-height: 1.4; }
 
+.mistakes { display: flex; align-items: center; justify-content: space-between; gap: 0.5rem; }
+.mistakes p { color: #a32a19; font-weight: 600; line-height: 1.3; }
+
 .sums {
   display: grid;
   grid-template-columns: 1fr;
@@ -63,4 +66,7 @@ dl, dd, p { margin: 0; }
 /* On a phone the stage shows these words, and this copy is only for screen readers. */
 @media (width < 40rem) {
   .commentary { position: absolute; width: 1px; height: 1px; overflow: hidden; clip-path: inset(50%); }
+
+  /* This follows the plan, as near to the lid as it can be. */
+  .mistakes { order: -1; }
 }

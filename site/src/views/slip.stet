@@ -3,7 +3,8 @@ import icons { Icon }
 import ../depot
 import ../planner
 import ../rules/assistance { Assistance }
-import ../rules/grid { column_letter }
+import ../rules/grid { Edge, column_letter }
+import ../rules/mistakes
 import ../session
 import ../settings
 import ./challenge { ChallengeButton }
@@ -15,6 +16,7 @@ pub view Slip() {
     <Score/>
     <p class="commentary" role="status">{session.remark}</p>
     if planner.is_offered { <Planning/> }
+    if not session.crossed_out.is_empty() { <Mistakes walls={session.crossed_out}/> }
     if session.game.is_won() or session.notes.is_open {
       <Outcome/>
     } else {
@@ -39,6 +41,12 @@ view Score() {
         <dt>"In all"</dt><dd>{session.notes.in_all.map(total => "{total}") else "–"}</dd>
       </div>
     </dl>
+  </div>
+}
+
+view Mistakes(walls: [Edge]) {
+  <div class="mistakes">
+    <p role="status">{mistakes.describe(walls)}</p>
   </div>
 }
 
