@@ -1,8 +1,14 @@
 // The numbered cases are those of the ticket "Cross out the pencil walls that the battery has gone
 // through".
-import test_tabs { BrowserTab, css }
-import ./helpers { click_lid, cut_open, open_parcel, pencil, pencil_marks, score, tilt }
+import json
+import test_tabs { BrowserTab, css, wait }
+import ./helpers {
+  click_lid, cut_open, in_all, is_planning, open_parcel, paths, pencil, pencil_marks, placed_in,
+  plan, plan_note, score, stops, tilt,
+}
 import ./rules/order { Order }
+import ./rules/progress { Progress }
+import ./rules/samples { at }
 
 with test_tabs
 
@@ -28,7 +34,19 @@ const on_c2_c3 = "translate(348 288)"
 const on_c2_d2 = "translate(408 228)"
 
 fn sentence(tab: BrowserTab) -> Text { tab.texts(css(".mistakes p")).join("") }
-fn has_none_crossed_out(tab: BrowserTab) -> Bool { tab.count(css(".cross, .mistakes")) == 0 }
+
+fn has_none_crossed_out(tab: BrowserTab) -> Bool {
+  tab.count(css(".cross, .mistakes")) == 0 and not tab.is_visible("Rub them out")
+}
+
+fn is_battery_at(tab: BrowserTab, name: Str) -> Bool {
+  tab.attribute(css(".marker > g"), "transform") == placed_in(:large, at(name))
+}
+
+fn saved_game(tab: BrowserTab) -> Progress {
+  file = tab.stored_file("parcels/large-1") else panic("nothing was saved")
+  json.decode<Progress>(file.text())
+}
 
 test "case 1: a wall is crossed out once the battery goes through it, and stays so" {
   tab = open_first()
@@ -58,12 +76,60 @@ test "case 2: a wall across an earlier track is crossed out at once, and a tap r
   expect has_none_crossed_out(tab) and pencil_marks(tab) == "No pencil marks"
 }
 
+test "case 3: the button rubs out every crossed-out wall, named or not, and nothing else" {
+  tab = open_first()
+  tab.click("Walls too")
+  pencil_walls(tab, "A3–A4 B3–C3 A3–B3 C2–C3 C2–D2 C3–C4 A1–A2")
+  tilt(tab, "left down left down")
+  expect sentence(tab) == "The battery went through C2–D2, C2–C3, A3–B3 and 2 more."
+  expect crosses(tab).size == 5
+  (drawn, earlier) = (paths(tab, ".bumped") + paths(tab, ".track"), saved_game(tab))
+  tab.click("Rub them out")
+  tab.reload()
+  expect has_none_crossed_out(tab) and tab.count(css(".penciled")) == 2
+  expect saved_game(tab).penciled == Set.of([at("C3").edge(:down), at("A1").edge(:down)])
+  expect paths(tab, ".bumped") + paths(tab, ".track") == drawn and drawn.size == 7
+  expect saved_game(tab).findings == earlier.findings and saved_game(tab).tilts == earlier.tilts
+  expect is_battery_at(tab, "A4") and score(tab) == ["4", "5", "–"] and in_all(tab) == "4"
+}
+
+test "case 4: a crossed-out wall stops the ghost until it's rubbed out" {
+  tab = open_first()
+  pencil_walls(tab, "B2–C2 C2–C3")
+  plan(tab, "left down right")
+  tab.click("Tilt for real")
+  wait(3s)
+  expect plan_note(tab) == "Step 2 should have ended at C2, but the scales say C3."
+  expect sentence(tab) == "The battery went through C2–C3."
+  tab.click("Start over")
+  plan(tab, "left down")
+  expect stops(tab) == "C2 C2"
+  tab.click("Rub them out")
+  expect stops(tab) == "C2 C4" and plan_note(tab) == "On your map, that's out in 2."
+}
+
+test "case 5: rubbing them out ends a run" {
+  tab = open_first()
+  tilt(tab, "left")
+  tab.click("Start over")
+  pencil_walls(tab, "C2–D2")
+  plan(tab, "right up down up")
+  tab.click("Tilt for real")
+  wait(510ms)
+  tab.click("Rub them out")
+  wait(2s)
+  expect is_battery_at(tab, "E1") and score(tab)[0] == "2" and in_all(tab) == "3"
+  expect is_planning(tab) and tab.count(css(".steps li")) == 0
+  expect pencil_marks(tab) == "No pencil marks"
+}
+
 test "case 6: a win above par keeps the crosses, and an open box checks the marks its own way" {
   tab = open_first()
   pencil_walls(tab, "C2–C3 A1–A2")
   tilt(tab, "left up down left down right")
   expect score(tab) == ["6", "5", "6"]
   expect crosses(tab) == [on_c2_c3] and sentence(tab) == "The battery went through C2–C3."
+  expect tab.is_visible("Rub them out")
   cut_open(tab)
   expect has_none_crossed_out(tab) and tab.count(css(".penciled.wrong")) == 2
   expect tab.is_visible("You penciled 0 of the 7 partitions, and imagined 2 more.")
@@ -89,4 +155,29 @@ test "a real wall isn't crossed out, even if a damaged save has a track through 
   tab.store_file("parcels/large-1", "\{\"penciled\":{both},\"findings\":\{\"crossed\":{both}\}\}")
   tab.reload()
   expect tab.count(css(".penciled")) == 2 and crosses(tab) == [on_c2_c3]
+  tab.click("Rub them out")
+  expect pencil_marks(tab) == "Pencil marks: left of C2"
+}
+
+test "the button follows another tab's play, and undoes none of it" {
+  (tab, other) = (open_first(), open_first())
+  pencil_walls(tab, "C2–D2 C2–C3 B3–C3")
+  tilt(tab, "left")
+  pencil_walls(other, "C2–D2 A1–A2")
+  tilt(other, "down")
+  expect crosses(tab) == [on_c2_c3]
+  tab.click("Rub them out")
+  expect saved_game(other).penciled == Set.of([at("B3").edge(:right), at("A1").edge(:down)])
+  expect has_none_crossed_out(other) and score(other)[0] == "2"
+}
+
+test "rubbing them out leaves an unreadable save alone, and the keys go on working" {
+  tab = open_first()
+  tab.store_file("parcels/large-1", "damaged")
+  pencil_walls(tab, "C2–D2")
+  tilt(tab, "left")
+  tab.press_in("Rub them out", "enter")
+  tab.press("down")
+  expect pencil_marks(tab) == "No pencil marks" and is_battery_at(tab, "C3")
+  expect tab.stored_file("parcels/large-1")?.text() == "damaged"
 }

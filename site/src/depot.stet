@@ -2,7 +2,9 @@
 import json
 import router
 import storage
+import ./rules/assistance { Assistance }
 import ./rules/grid { Direction, Edge }
+import ./rules/mistakes
 import ./rules/order { BoxSize, Order }
 import ./rules/parcel { Parcel }
 import ./rules/progress { Progress }
@@ -63,6 +65,10 @@ pub fn save_tilt(packed: Parcel, direction: Direction) { change(it => it.tilt(pa
 pub fn save_pencil(edges: [Edge]) { change(it => it.pencil(edges)) }
 pub fn save_start_over() { change(it => it.start_over()) }
 pub fn save_cut_open() { change(it => it.cut_open()) }
+
+pub fn save_rub_out(packed: Parcel, help: Assistance) {
+  change(it => mistakes.rub_out(edit it, packed.carton, help))
+}
 
 // A save that the browser refused to read may be a good one.
 pub fn can_discard(wanted: Order) -> Bool { not @saved.is_unavailable and is_damaged(wanted) }

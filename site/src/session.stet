@@ -115,6 +115,8 @@ pub fn pencil_beside(side: Direction) {
   if @parcel.carton.grid.is_inner(edge) { depot.save_pencil([edge]) }
 }
 
+pub fn rub_out_mistakes() { depot.save_rub_out(@parcel, settings.help) }
+
 pub fn move_ring(direction: Direction) {
   next = @pencil_cell.neighbor(direction)
   @ringed = if @parcel.carton.grid.has(next) { next } else { @pencil_cell }

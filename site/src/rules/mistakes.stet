@@ -28,6 +28,24 @@ pub fn crossed_out(notes: Progress, carton: Carton, help: Assistance) -> List<Ed
     .sorted_by(reading_order)
 }
 
+pub fn rub_out(edit notes: Progress, carton: Carton, help: Assistance) {
+  // It removes just the walls that are crossed out, and changes nothing else.
+  claim every edge: Edge {
+    notes.penciled.has(edge)
+      == ((old notes).penciled.has(edge) and not crossed_out(old notes, carton, help).has(edge))
+  }
+
+  claim notes.is_repenciled_from(old notes)
+
+  // No part of the map that's right is lost.
+  claim every wall in carton.partitions {
+    notes.penciled.has(wall) == (old notes).penciled.has(wall)
+  }
+
+  // They're all penciled already, so going over them again rubs them out.
+  notes.pencil(crossed_out(notes, carton, help))
+}
+
 fn reading_order(wall: Edge) -> (Int, Int, Int, Int) {
   (first, second) = wall.cells()
   (first.row, first.column, second.row, second.column)

@@ -158,4 +158,8 @@ pub fn Progress.pencil(edit self, edges: [Edge]) {
   }
 }
 
+pub spec fn Progress.is_repenciled_from(self, earlier: Progress) -> Bool {
+  identical(self, Progress { ..earlier, penciled: @penciled })
+}
+
 pub fn Progress.is_finished(self) -> Bool { @is_open or @best is not none }

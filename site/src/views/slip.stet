@@ -47,6 +47,7 @@ view Score() {
 view Mistakes(walls: [Edge]) {
   <div class="mistakes">
     <p role="status">{mistakes.describe(walls)}</p>
+    <button on.click={session.rub_out_mistakes()}>"Rub them out"</button>
   </div>
 }
 
