@@ -210,8 +210,8 @@ test "two sealed boxes look the same until the battery meets a difference" {
     // The ghost goes where the battery hasn't been.
     press_each(tab, "r p i j left down right up left up right down")
     expect tab.count(css(".ghost-stop")) > 0
-    played
-      + [".planning", ".ghost-route"].flat_map(part => tab.texts(css(part)) + shapes(tab, part))
+    parts = [".planning", ".ghost-route", ".ghost-stops"]
+    played + parts.flat_map(part => tab.texts(css(part)) + shapes(tab, part))
   })
 
   expect pages[0] == pages[1]

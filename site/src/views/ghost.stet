@@ -16,10 +16,16 @@ pub view GhostRoute(plan: Plan, ghost: Ghost) {
       />
     }
     <g class="ghost-battery" transform={plan.place_in(ghost.cell)}><Outline/></g>
+  </g>
+}
+
+// The numbers have a sheet of their own, over the pencil's, so that no mark can hide one.
+pub view GhostStops(plan: Plan, ghost: Ghost) {
+  <svg class="ghost-stops" viewBox="0 0 {plan.width()} {plan.height()}" aria-hidden="true">
     for index, stop in numbered_stops(ghost.moves) key index {
       <Badge plan={plan} stop={stop}/>
     }
-  </g>
+  </svg>
 }
 
 // Steps that end in one cell, going the same way, share a badge.

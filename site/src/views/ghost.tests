@@ -1,5 +1,5 @@
 import test_tabs { css }
-import ../helpers { open_parcel, paths, placed_in, plan }
+import ../helpers { click_lid, open_parcel, paths, pencil_marks, placed_in, plan, stops }
 import ../rules/order { Order }
 import ../rules/samples { at }
 
@@ -21,4 +21,18 @@ test "the lid draws each leg, numbers each stop, and has the ghost at the last" 
 
   tab.click(each("Nothing", "Plan a route"))
   expect tab.count(css(".ghost-battery, .ghost-leg, .ghost-stop")) == 0
+}
+
+// Case 7 of "Cross out the pencil walls that the battery has gone through".
+test "on a phone, a badge lies over a pencil wall, which can still be tapped through it" {
+  tab = open_parcel(Order { size: :absurd, number: 3 })
+  tab.resize(390, 800)
+  click_lid(tab, 228.0, 78.0)
+  plan(tab, "up left right left")
+  expect stops(tab) == "G1 D1 L1 D1"
+  badge = tab.bounding_box(css("#pencil ~ .ghost-stops > .ghost-stop", text: "2,4"))
+  expect badge.overlaps(tab.bounding_box(css(".penciled")))
+  expect tab.bounding_box(css(".ghost-stops")) == tab.bounding_box(css("#pencil"))
+  click_lid(tab, 228.0, 61.0)
+  expect pencil_marks(tab) == "No pencil marks"
 }

@@ -5,6 +5,7 @@ import ../planner
 import ../rules/grid { Direction }
 import ../session
 import ./dials { Dials }
+import ./ghost { GhostStops }
 import ./lid { Lid }
 import ./pencil { Pencil }
 import ./plan { Plan }
@@ -20,6 +21,7 @@ pub view Stage() {
         <div class="carton" key={depot.current.code()} data-leaning={session.leaning?.name}>
           <Lid plan={@layout}/>
           <Pencil plan={@layout}/>
+          if planner.ghost is some(ghost) { <GhostStops plan={@layout} ghost={ghost}/> }
           <Front/>
         </div>
       </div>
