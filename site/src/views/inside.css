@@ -6,8 +6,8 @@ path { fill: none; }
 .fluting { stroke: #b98846; stroke-width: 5; stroke-dasharray: 2 3; }
 
 .leg path { stroke: var(--yellow); stroke-width: 4.5; stroke-linecap: round; stroke-linejoin: round; }
-.leg circle { fill: var(--yellow); }
-.leg text { fill: var(--ink); font-size: 22px; font-weight: 700; text-anchor: middle; dominant-baseline: central; }
+.leg-number circle { fill: var(--yellow); }
+.leg-number text { fill: var(--ink); font: 700 max(22px * var(--zoom), 23px) var(--font-heading); text-anchor: middle; dominant-baseline: central; }
 
 .flap {
   fill: #dfb67c;

@@ -1,7 +1,7 @@
 // The inside of a carton that has been opened.
 import ../rules/game { Move, shortest_moves }
 import ../rules/parcel { Parcel }
-import ./plan { Plan, heading, rim }
+import ./plan { Plan, Point, heading, rim }
 import ./tracks { Start }
 
 pub view Inside(plan: Plan, packed: Parcel) {
@@ -27,20 +27,40 @@ pub view Route(plan: Plan, packed: Parcel) {
 
   // The word keeps clear of the first leg's number.
   <Start plan={plan} is_named_above={@moves[0].direction is :down | :right}/>
+  for index, move in @moves key index { <Leg plan={plan} move={move}/> }
   for index, move in @moves key index {
-    <Leg plan={plan} move={move} number={index + 1}/>
+    <LegNumber plan={plan} center={number_spot(plan, move, @moves)} number={index + 1}/>
   }
 }
 
 // Each leg keeps to its own right, so that two in the same lane don't hide each other.
-view Leg(plan: Plan, move: Move, number: Int) {
-  live turn = heading(move.direction)
+view Leg(plan: Plan, move: Move) {
   live end = move.length() * 100 - 14
 
-  <g class="leg" transform="{plan.place_in(move.from)} rotate({@turn})">
+  <g class="leg" transform="{plan.place_in(move.from)} rotate({heading(move.direction)})">
     <path d="M12 14H{@end}m-10 -8l10 8l-10 8"/>
-    <g transform="translate(46 14) rotate({-@turn})"><circle r="17"/><text>"{number}"</text></g>
   </g>
+}
+
+// However small the cells are, a number is as large as a plan's.
+view LegNumber(plan: Plan, center: Point, number: Int) {
+  <g class="leg-number" transform="translate({center.pair()})">
+    <circle r={number_radius(plan)}/>
+    <text>"{number}"</text>
+  </g>
+}
+
+fn number_radius(plan: Plan) -> F64 { max(17.0 * plan.zoom(), 14.0) }
+
+// A number sits near the start of its leg. Two legs that set out toward each other from neighboring
+// cells hold theirs back, to make room.
+fn number_spot(plan: Plan, move: Move, route: [Move]) -> Point {
+  first_line = move.from.edge(move.direction)
+  is_head_on = route.count(leg => leg.from.edge(leg.direction) == first_line) > 1
+  ahead = plan.zoom() * if is_head_on { 30.0 } else { 41.0 }
+  aside = plan.zoom() * 14.0
+  (dx, dy, center) = (F64(move.direction.dx), F64(move.direction.dy), plan.center(move.from))
+  Point { x: center.x + dx * ahead - dy * aside, y: center.y + dy * ahead + dx * aside }
 }
 
 // The two halves of the lid, which fold back when they appear.

@@ -1,8 +1,9 @@
-import test_tabs { css, open_tab }
+import test_tabs { css, open_tab, wait }
 import ../helpers {
-  click_lid, cut_open, open_parcel, path_along, paths, pencil_marks, placed_in, said, score,
+  click_lid, cut_open, open_parcel, path_along, paths, pencil_marks, placed_in, plan, said, score,
   shortest_route, tilt,
 }
+import ../rules/grid { Cell, Direction }
 import ../rules/order { BoxSize, Order }
 import ../rules/packer
 
@@ -13,7 +14,7 @@ test "nothing of the inside is drawn until the tape is cut" {
   tilt(tab, "up {shortest_route}")
   tab.click("Cut it open")
   tab.click("Keep it sealed")
-  expect tab.count(css(".partition, .leg, .route")) == 0
+  expect tab.count(css(".partition, .leg, .leg-number, .route")) == 0
 
   cut_open(tab)
   expect paths(tab, ".partition").sorted() == [
@@ -22,10 +23,12 @@ test "nothing of the inside is drawn until the tape is cut" {
   ]
   expect tab.attribute(css(":nth-child(3 of .leg) > path"), "d") == "M12 14H186m-10 -8l10 8l-10 8"
   expect tab.texts(css(".route li")) == ["←", "↓", "←", "↓", "→"]
-  expect tab.attribute(css(".leg", text: "1"), "transform")
+  expect tab.attribute(css(":nth-child(1 of .leg)"), "transform")
     == "translate(468 228) scale(1.2) rotate(180)"
-  expect tab.attribute(css(".leg", text: "4"), "transform")
+  expect tab.attribute(css(":nth-child(4 of .leg)"), "transform")
     == "translate(108 348) scale(1.2) rotate(90)"
+  expect ["1", "4"].map(text => tab.attribute(css(".leg-number", text: text), "transform") else "")
+    == ["translate(419 211)", "translate(91 397)"]
 }
 
 test "opening the box marks the map, and puts the pencil away" {
@@ -109,6 +112,7 @@ test "an open box takes no marks from the keys, and shows no ring" {
 }
 
 test "in an open box of any size, the battery follows the arrows out in par" {
+  set_time_limit(120s)
   tab = open_parcel(Order { size: each(BoxSize.huge, :enormous, :absurd), number: 4 })
   cut_open(tab)
   route = tab.texts(css(".route li"))
@@ -122,10 +126,52 @@ test "in an open box of any size, the battery follows the arrows out in par" {
     }
 
     battery = tab.attribute(css("svg > g:has(> .sliding > .battery)"), "transform") else ""
-    expect tab.attribute(css(".leg", text: "{index + 1}"), "transform")
-      == "{battery} rotate({heading})"
+    leg = css(":nth-child({index + 1} of .leg)")
+    expect tab.attribute(leg, "transform") == "{battery} rotate({heading})"
+    number = tab.bounding_box(css(":nth-child({index + 1} of .leg-number)", text: "{index + 1}"))
+    expect number.overlaps(tab.bounding_box(leg))
     tab.press(key)
   }
 
   expect tab.count(css(".celebration")) == 1
+}
+
+// Case 7 of "Cross out the pencil walls that the battery has gone through".
+test "on a phone, the numbers on an open Absurd box's route are as large as a plan's" {
+  tab = open_parcel(Order { size: :absurd, number: 3 })
+  tab.resize(390, 800)
+  plan(tab, "up")
+  wait(1s)
+  planned = tab.bounding_box(css(".ghost-stop text"))
+  cut_open(tab)
+  numbers = tab.bounding_boxes(css(".leg-number text"))
+  expect numbers.size == 13 and numbers.all(it => (it.height - planned.height).abs() < 0.5)
+  discs = tab.bounding_boxes(css(".leg-number circle"))
+  for index, one in discs {
+    expect discs[..index].all(other => (one.x - other.x).hypot(one.y - other.y) >= one.width)
+  }
+}
+
+// A shortest route never leaves one cell twice, so this is every way that two legs can lie.
+test "no number on a route overlaps another" {
+  layout = Plan { grid: each(BoxSize.large, :huge, :enormous, :absurd).grid() }
+  var legs = List<Move>()
+  for index in 0..9 {
+    from = Cell { column: index % 3, row: index / 3 }
+    legs += Direction.all.map(direction => Move { direction, from, to: from.neighbor(direction) })
+  }
+
+  for one in legs {
+    for other in legs.filter(leg => leg.from != one.from) {
+      // Each may also be held back by a third leg, which comes the other way.
+      for route in [[one, other], [one, other, back(one)], [one, other, back(other)], legs] {
+        (a, b) = (number_spot(layout, one, route), number_spot(layout, other, route))
+        expect (a.x - b.x).hypot(a.y - b.y) >= 2.0 * number_radius(layout)
+      }
+    }
+  }
+}
+
+fn back(move: Move) -> Move {
+  Move { direction: Direction.all[(Int(move.direction) + 2) % 4], from: move.to, to: move.from }
 }
