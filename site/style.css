@@ -53,6 +53,8 @@ main {
 @media (width < 40rem) {
   .page { padding: 0.6rem; }
   .leaflet:has(table) { padding-inline: 0.6rem; }
+  /* Close juts out of the header, and needs room for its focus ring. */
+  .leaflet:has(table) header { padding-right: 0.5rem; }
   .leaflet :is(th, td) { min-width: 0; padding-inline: 0.15rem; }
 }
 

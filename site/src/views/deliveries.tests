@@ -38,3 +38,17 @@ test "on a phone, the log shows all its columns" {
   (stars, leaflet) = (tab.bounding_box(css("tbody .stars")), tab.bounding_box(css("dialog header")))
   expect stars.x + stars.width <= leaflet.x + leaflet.width
 }
+
+// Case 7 of "Cross out the pencil walls that the battery has gone through".
+test "on a phone, there's room in the log for the whole ring round Close" {
+  tab = open_tab("/?parcel=absurd-3")
+  tab.resize(each(390, 320), 800)
+  if each(false, true) { tab.press("shift+up") }
+  tab.press_in("Delivery log", "enter")
+  wait(1s)
+  expect tab.is_focused("Close")
+
+  // The ring reaches 4px from the button, and the dialog has a border of 1px.
+  (close, leaflet) = (tab.bounding_box("Close"), tab.bounding_box(css("dialog")))
+  expect close.x + close.width + 5.0 <= leaflet.x + leaflet.width and close.y - 5.0 >= leaflet.y
+}
