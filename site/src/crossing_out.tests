@@ -181,3 +181,9 @@ test "rubbing them out leaves an unreadable save alone, and the keys go on worki
   expect pencil_marks(tab) == "No pencil marks" and is_battery_at(tab, "C3")
   expect tab.stored_file("parcels/large-1")?.text() == "damaged"
 }
+
+test "How to play explains the crosses" {
+  tab = open_first()
+  tab.click("How to play")
+  expect tab.has_text(css("dialog"), "by hand or with “Rub them out”")
+}

@@ -24,6 +24,12 @@ pub view Instructions() {
       "and do it again to rub it out. Tap the middle of a cell to ring it and keep your place."
     </li>
     <li>
+      <b>"Mend your map. "</b>
+      "Once the battery has slid through one of your walls, on any try, that wall is crossed out and "
+      "the slip says so. It still spoils your plans until you rub it out, by hand or with “Rub them "
+      "out”. With “Nothing” marked, there are no crosses, since they'd show where the battery went."
+    </li>
+    <li>
       <b>"Fish it out. "</b>
       "It has to stop under the hand hole, since sliding past won't do. It can never be trapped."
     </li>
