@@ -187,3 +187,16 @@ test "How to play explains the crosses" {
   tab.click("How to play")
   expect tab.has_text(css("dialog"), "by hand or with “Rub them out”")
 }
+
+test "on a phone, the button is beside the sentence, and no name is split between lines" {
+  set_time_limit(120s)
+  tab = open_first()
+  pencil_walls(tab, "A3–A4 B3–C3 A3–B3 C2–C3 C2–D2")
+  tilt(tab, "left down left down")
+  for width in 320..=420 by 10 {
+    tab.resize(width, 800)
+    (words, button) = (tab.bounding_boxes(css(".mistakes span")), tab.bounding_box("Rub them out"))
+    expect words.all(word => word.height == words[0].height and word.x + word.width <= button.x)
+    expect not tab.overflows_horizontally(css("aside"))
+  }
+}

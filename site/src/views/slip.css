@@ -36,6 +36,8 @@ dl, dd, p { margin: 0; }
 
 .mistakes { display: flex; align-items: center; justify-content: space-between; gap: 0.5rem; }
 .mistakes p { color: #a32a19; font-weight: 600; line-height: 1.3; }
+/* A line would otherwise break at the dash in a name. */
+.mistakes span { white-space: nowrap; }
 .mistakes button { flex: none; padding-inline: 0.6rem; }
 
 .sums {

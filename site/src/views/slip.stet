@@ -46,7 +46,12 @@ view Score() {
 
 view Mistakes(walls: [Edge]) {
   <div class="mistakes">
-    <p role="status">{mistakes.describe(walls)}</p>
+    <p role="status">
+      for index, word in mistakes.describe(walls).words().list() key index {
+        if index > 0 { " " }
+        <span>{word}</span>
+      }
+    </p>
     <button on.click={session.rub_out_mistakes()}>"Rub them out"</button>
   </div>
 }
