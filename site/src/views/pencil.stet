@@ -72,6 +72,7 @@ pub view Pencil(plan: Plan) {
 // A cross is the same size on every lid, and its pale outline sets it off from the wall.
 view Cross(plan: Plan, edge: Edge) {
   (start, end) = plan.ends(edge)
+
   <g class="cross" transform="translate({start.halfway_to(end).pair()})">
     <path class="outline" d={cross_shape}/>
     <path d={cross_shape}/>
