@@ -59,3 +59,65 @@ These aren't counted as bugs. README.md names the first four.
 
 One limit in README.md didn't show. A tab with the page from before "In all" (650b9dd) didn't drop the
 total. Once the new page had saved, the old one said that it couldn't save, and the total stayed.
+
+## 2027-01-08, again, of 5cd9582
+
+This review looked where the one above didn't. It found two more small bugs, both in what the lid
+shows, and none that loses a game or gets a score wrong. The code hasn't changed since that review,
+so its bugs and questions are still open.
+
+### What was tried
+
+All of it was on the built site, in Chromium. Phones, touch and locales were emulated.
+
+- Open boxes: what lies over the partitions on 40 parcels, and over the route's numbers after a win
+  on ten of each size. A plan's badge over a cross and over the rim, which both stayed readable.
+- A finger's tap on each of Absurd's 172 lines, taps while zoomed in, a pinch, a swipe, and two mouse
+  buttons at once. Every tap penciled its own line.
+- Enter and Space held on a button, a double click on "Start over", Caps Lock, and the keys after the
+  focused control has gone. At seven screen sizes, a second tap on "Cut it open" can't land on yes.
+- A reload 0.05 s after making par, and a browser killed 0.3 s after. The record was kept each time.
+- Damaged settings, no room for settings, the site's data cleared during play, and Forward and Back
+  during a run.
+- 2,000 saved parcels, which loaded in a quarter of a second, and the log sorted by each column.
+- Today's parcel in five locales and time zones, including the Thai and Persian calendars. The
+  challenge on the real clipboard, dark mode and forced colors.
+
+### Bugs
+
+**1. The words "HAND HOLE" hide a wall beside the hole.**
+
+- Input: on Absurd No. 20 at 390 × 800, choose "Walls too". Tilt left, down, right, up, right, down,
+  right, up, left, up. The battery stops at K2, just below the hole, and the page says "There must be
+  a partition above it." For an open box, cut open Absurd No. 14 or No. 11 at that size.
+- Right answer: K1–K2 is marked like the other walls that were hit, and the open boxes show F7–F8 and
+  J7–J8. README.md says that the page marks the walls that were hit, and that "Cut it open" shows the
+  partitions. Its limits don't mention these words.
+- What it did: "HOLE" covers all of K1–K2 but a speck at each end, so the way up into the hole looks
+  clear. On No. 14, the route's tenth leg stops at F7 against a partition that can't be made out. On
+  No. 11, nothing is left of J7–J8 but one speck. At 1280 × 900, that one is mostly covered.
+- How often: three of the first 20 Absurd parcels have a partition under one of the words. So do five
+  of the first 20 Enormous ones. On No. 8, which was looked at, only its ends show.
+
+**2. After making par, the battery's medal hides numbers on the route.**
+
+- Input: on Absurd No. 3 at 390 × 800, tilt up, left, down, left, down, right, up, right, down, right,
+  up, left, down. Wait for the packing peanuts to clear.
+- Right answer: the box opens, and all 13 numbers can be read. The last ticket asked for readable
+  numbers on this very route, and README.md's only limit is that your own marks lie over them.
+- What it did: the round picture of the battery stays over 10 and 13 and nearly all of their arrows,
+  until Start over. The slip's list of arrows is right.
+- How often: it hides the last number on five of the first ten Absurd parcels, and half of it on four
+  of the first ten Enormous ones. Large and Huge were clear.
+
+### For the owner to decide
+
+These aren't counted as bugs.
+
+- **A swipe that starts on the lid draws walls, and doesn't scroll.** On a phone the lid fills the
+  width, and most of the slip is below it. One swipe up Huge No. 2 penciled and saved five walls. Going
+  over them again would also rub out any that were there before. Should a stroke have an undo?
+- **A phone on its side can't show all four buttons.** At 844 × 390, Up and Down span 440 pixels, so
+  you have to scroll between them. Should the box shrink to fit?
+- **A long log's scrollbar covers the right side of the ring round Close.** This was seen with 15
+  parcels at 390 × 800. A real phone's scrollbar may fade. Does the last ticket's mend have to cover it?
