@@ -13,6 +13,7 @@ import time
 
 SCORE = """[...document.querySelectorAll('.score > :not(.in-all) dd')]
     .map(it => it.textContent).join(' ')"""
+TITLE = "document.querySelector('aside h2')?.textContent"
 IN_ALL = "parseInt(document.querySelector('.in-all dd').textContent)"
 IS_PLANNING = "document.querySelector('.is-planning') !== null"
 STEPS = "document.querySelectorAll('.steps li').length"
@@ -67,6 +68,16 @@ class Tab:
         self.call("Page.navigate", url=address)
         self.expect("document.querySelectorAll('.score').length", 1)
 
+    def visit(self, code):
+        """Goes to another parcel as its link would, with no reload."""
+        self.run(f"""{{
+          const link = document.body.appendChild(document.createElement('a'))
+          link.href = '?parcel={code}'
+          link.click()
+          link.remove()
+        }}""")
+        self.expect(TITLE, code.title().replace("-", " No. "))
+
     def press(self, arrows, shift=False):
         for arrow, kind in itertools.product(arrows.split(), ["keyDown", "keyUp"]):
             self.call("Input.dispatchKeyEvent", type=kind, key=f"Arrow{arrow.title()}",
@@ -101,6 +112,11 @@ class Tab:
     def start_over(self):
         self.click("Start over")
         self.expect(f"parseInt({SCORE})", 0)
+
+    def cut_open(self):
+        self.click("Cut it open")
+        self.click("Cut the tape")
+        self.expect("document.querySelector('.partition') !== null", True)
 
     def wait_for_saves(self):
         """The only sign that the saves have been read is that a tilt counts."""
