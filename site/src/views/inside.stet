@@ -4,7 +4,7 @@ import ../rules/parcel { Parcel }
 import ./plan { Plan, Point, heading, rim }
 import ./tracks { Start }
 
-pub view Inside(plan: Plan, packed: Parcel) {
+pub view Floor(plan: Plan) {
   <rect
     class="inside"
     x={rim}
@@ -12,6 +12,9 @@ pub view Inside(plan: Plan, packed: Parcel) {
     width={plan.grid_width()}
     height={plan.height() - 2.0 * rim}
   />
+}
+
+pub view Partitions(plan: Plan, packed: Parcel) {
   <g class="partitions">
     for edge in packed.carton.partitions key edge.name() {
       <path class="partition" d={plan.line(edge)}/>
@@ -22,11 +25,14 @@ pub view Inside(plan: Plan, packed: Parcel) {
   </g>
 }
 
+// The word keeps clear of the first leg's number.
+pub view RouteStart(plan: Plan, packed: Parcel) {
+  <Start plan={plan} is_named_above={shortest_moves(packed)[0].direction is :down | :right}/>
+}
+
 pub view Route(plan: Plan, packed: Parcel) {
   live moves = shortest_moves(packed)
 
-  // The word keeps clear of the first leg's number.
-  <Start plan={plan} is_named_above={@moves[0].direction is :down | :right}/>
   for index, move in @moves key index { <Leg plan={plan} move={move}/> }
   for index, move in @moves key index {
     <LegNumber plan={plan} center={number_spot(plan, move, @moves)} number={index + 1}/>

@@ -31,9 +31,9 @@ text { fill: var(--print); font-weight: 700; text-anchor: middle; dominant-basel
 .cut-edge { fill: #9a6a30; }
 .darkness { fill: #21140a; }
 
-/* A word in a cell is the same size on every lid, and its outline hides any line that it crosses. */
+/* A word's outline hides any grid line or track that it crosses. */
 svg :global(.cell-label) {
-  font: 700 calc(var(--label-size) / var(--zoom)) var(--font-heading);
+  font: 700 var(--label-size) var(--font-heading);
   text-anchor: middle;
   dominant-baseline: central;
   stroke: var(--label-ground);
@@ -44,7 +44,8 @@ svg :global(.cell-label) {
 
 .open { --label-ground: #7d5223; --start-ink: #bfe6df; }
 .open .grid-line { stroke: #d5a666; }
-.open .hand-hole text { fill: #f3d9a8; }
+.hand-hole { fill: var(--print); }
+.open .hand-hole { fill: #f3d9a8; }
 
 @media (width < 40rem) {
   svg { --label-size: 24px; }

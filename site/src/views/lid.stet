@@ -1,15 +1,16 @@
 // The top of the carton, which is also the player's map.
 import ../planner
-import ../rules/grid { Cell, column_letter }
+import ../rules/grid { Cell, Direction, Edge, column_letter }
 import ../rules/scales { far_share }
 import ../session
 import ../settings
 import ./battery { Battery, Outline, Sliding }
 import ./celebration { Celebration }
 import ./ghost { GhostRoute }
-import ./inside { Flaps, Inside, Route }
+import ./inside { Flaps, Floor, Partitions, Route, RouteStart }
 import ./plan { Plan, right_rim, rim }
-import ./tracks { Tracks }
+import ./tracks { Bumps, Tracks }
+import ./word { Word }
 
 pub view Lid(plan: Plan) {
   live hole = session.parcel.carton.hole
@@ -22,13 +23,19 @@ pub view Lid(plan: Plan) {
     aria-label="The lid, {plan.grid.columns} cells by {plan.grid.rows}, with the hand hole at {@hole.name()}"
   >
     <Tape plan={plan}/>
-    if session.notes.is_open { <Inside plan={plan} packed={session.parcel}/> }
+    if session.notes.is_open { <Floor plan={plan}/> }
     <PrintedGrid plan={plan}/>
     if settings.help.marks_battery and not session.notes.is_open { <Tracks plan={plan}/> }
     <HandHole plan={plan}/>
+
+    // The walls come after the words, which then can't hide one in any font.
     if session.notes.is_open {
+      <RouteStart plan={plan} packed={session.parcel}/>
+      <Partitions plan={plan} packed={session.parcel}/>
       <Route plan={plan} packed={session.parcel}/>
       <Flaps plan={plan}/>
+    } else if settings.help == :walls_too {
+      <Bumps plan={plan}/>
     }
     if session.game.is_won() {
       <Celebration plan={plan} hole={@hole}/>
@@ -79,15 +86,31 @@ view HandHole(plan: Plan) {
   </clipPath>
   <g class="hand-hole" transform={@placing}>
     if not session.game.is_won() {
-      <text class="cell-label">
-        <tspan x="0" y="-27" dy="-0.45em">"HAND "</tspan>
-        <tspan x="0" y="26" dy="0.45em">"HOLE"</tspan>
-      </text>
+      <Word plan={plan} text="HAND" y={-word_distance(plan, :up)}/>
+      <Word plan={plan} text="HOLE" y={word_distance(plan, :down)}/>
     }
     <rect class="cut-edge" x="-42" y="-27" width="84" height="53" rx="26"/>
     <rect class="darkness" x="-40" y="-23" width="80" height="47" rx="24"/>
   </g>
   <g clip-path="url(#through-hole)"><RealBattery plan={plan}/></g>
+}
+
+// A word lies against the hole. If a wall would then run through it, it goes beyond that wall.
+fn word_distance(plan: Plan, side: Direction) -> F64 {
+  beside_hole = 27.0 * plan.zoom() + word.half_height
+  to_wall = plan.cell_size() / 2.0
+  is_crowded = beside_hole > to_wall - word.clearance
+  if is_crowded and shows_wall(session.parcel.carton.hole.edge(side)) {
+    to_wall + word.clearance
+  } else {
+    beside_hole
+  }
+}
+
+// A word that made way for a hidden partition would give it away.
+fn shows_wall(edge: Edge) -> Bool {
+  planner.lid.carton.partitions.has(edge)
+    or (session.notes.is_open and session.parcel.carton.partitions.has(edge))
 }
 
 view RealBattery(plan: Plan) {

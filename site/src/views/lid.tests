@@ -1,5 +1,5 @@
-import test_tabs { css, wait }
-import ../helpers { cut_open, open_parcel, placed_in, shortest_route, tilt }
+import test_tabs { BrowserTab, css, wait }
+import ../helpers { cut_open, open_parcel, placed_in, press_each, shortest_route, tilt }
 import ../rules/order { BoxSize, Order }
 import ../rules/samples { at }
 
@@ -21,9 +21,9 @@ test "on a phone, the words in Absurd's cells are as tall as the letters on its 
   tilt(tab, "left")
   wait(1s)
   letter = tab.bounding_box(css(".coordinate", text: "A"))
-  for word in [".start text", ".hand-hole tspan:first-child", ".hand-hole tspan:last-child"] {
+  for word in ["START", "HAND", "HOLE"] {
     // They're in different fonts, and heights are rounded to a pixel.
-    expect tab.bounding_box(css(word)).height >= letter.height - 1.0
+    expect tab.bounding_box(css(".cell-label", text: word)).height >= letter.height - 1.0
   }
 }
 
@@ -33,4 +33,36 @@ test "an open box marks the start, wherever the battery is and whatever else is 
   if each(true, false) { cut_open(tab) } else { tilt(tab, shortest_route) }
   expect tab.attribute(css(".start"), "transform") == placed_in(:large, at("D2"))
   expect tab.texts(css(".start text")) == ["START"]
+}
+
+fn word_places(tab: BrowserTab) -> List<Text?> {
+  ["HAND", "HOLE"].map(word => tab.attribute(css(".cell-label", text: word), "transform"))
+}
+
+// Case 1 of "Five faults". The partition is K1–K2, and No. 1 has none above or below its hole.
+test "the hand hole's words make way for a wall only while the lid shows it" {
+  usual = word_places(open_parcel(Order { size: :absurd, number: 1 }))
+  tab = open_parcel(Order { size: :absurd, number: 20 })
+  tab.click("Walls too")
+  press_each(tab, "left down right up right down right up left")
+  expect word_places(tab) == usual
+  tab.press("up")
+  moved = word_places(tab)
+  expect moved[0] == usual[0] and moved[1] != usual[1]
+  tab.click(each("Nothing", "Battery"))
+  expect word_places(tab) == usual
+  press_each(tab, "i i " + "l ".repeat(11) + "j shift+down")
+  expect word_places(tab) == moved
+}
+
+test "the words on a new parcel don't tell whether there's a partition beside its hole" {
+  (size, walled) = each((BoxSize.huge, 2), (BoxSize.enormous, 8), (BoxSize.absurd, 11))
+  help = each("Nothing", "Battery", "Walls too")
+  places = [walled, 1].map(number => {
+    tab = open_parcel(Order { size, number })
+    tab.click(help)
+    word_places(tab)
+  })
+
+  expect places[0] == places[1] and places[0].all(place => place is not none)
 }

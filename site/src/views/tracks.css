@@ -5,7 +5,7 @@ path { fill: none; stroke: #0f5f5b; stroke-linecap: round; }
 .track, .bumped { animation: appear 200ms 300ms backwards; }
 
 .start path { stroke: var(--start-ink); stroke-width: 3.5; }
-.start text { fill: var(--start-ink); }
+.start { fill: var(--start-ink); }
 
 @keyframes appear {
   from { opacity: 0; }
