@@ -2,6 +2,7 @@ import test_tabs { BrowserTab, css, open_blank_tab, open_tab, wait }
 import ../helpers { cell_width, click_lid, open_parcel, pencil_marks, placed_in, tilt }
 import ../rules/grid { Cell }
 import ../rules/order { BoxSize, Order }
+import ../rules/samples { at }
 
 with test_tabs
 
@@ -86,10 +87,15 @@ test "the pencil reaches the far corner of each bigger box, on a desk or a phone
   expect first.starts_with("M{x} {(bottom - cell).to_fixed(0)}Q") and first.contains(" {x} 528Q")
 }
 
-// Clicks the middle of an element, wherever it's drawn just now.
-fn click_where_seen(tab: BrowserTab, target: Str) {
+// Where on the page the middle of an element is drawn just now.
+fn where_seen(tab: BrowserTab, target: Str) -> (F64, F64) {
   (box, page) = (tab.bounding_box(target), tab.bounding_box(css("html")))
-  tab.point_at(css("html"), box.x + box.width / 2.0 - page.x, box.y + box.height / 2.0 - page.y)
+  (box.x + box.width / 2.0 - page.x, box.y + box.height / 2.0 - page.y)
+}
+
+fn click_where_seen(tab: BrowserTab, target: Str) {
+  (x, y) = where_seen(tab, target)
+  tab.point_at(css("html"), x, y)
   tab.pointer_down()
   tab.pointer_up()
 }
@@ -131,4 +137,54 @@ test "a stroke goes on while the page scrolls under it, and can end off the lid"
   tab.point_at(css("#pencil"), 288.0, 700.0)
   tab.pointer_up()
   expect pencil_marks(tab) == "Pencil marks: left of C2, left of C3, left of C4"
+}
+
+// Where a point of the lid is seen, this long after a tilt. It's found by a mark, which is then
+// rubbed out.
+fn seen_after(tab: BrowserTab, direction: Str, time: Duration, x: F64, y: F64) -> (F64, F64) {
+  wait(1s)
+  tab.press(direction)
+  tab.point_at(css("#pencil"), x, y)
+  tab.pointer_down()
+  tab.pointer_up()
+  wait(time)
+  seen = where_seen(tab, css(".penciled, .ring"))
+  click_lid(tab, x, y)
+  expect tab.count(css(".penciled, .ring")) == 0
+  seen
+}
+
+fn ring_place(tab: BrowserTab) -> Text? {
+  if tab.count(css(".ring")) == 0 { none } else { tab.attribute(css(".ring"), "transform") }
+}
+
+// Case 3 of "Five faults".
+test "a click that slips a pixel as the box settles marks what was pressed" {
+  (x, y, marks, ring) = each(
+    (678.0, 468.0, "Pencil marks: above K8", none),
+    (378.0, 468.0, "Pencil marks: above F8", none),
+    (678.0, 438.0, "No pencil marks", some(placed_in(:absurd, at("K7")))),
+  )
+  tab = open_parcel(Order { size: :absurd, number: 3 })
+  tab.resize(1280, 900)
+  (seen_x, seen_y) = seen_after(tab, "up", 350ms, x, y)
+  tab.press("up")
+  wait(350ms)
+  tab.point_at(css("html"), seen_x, seen_y)
+  tab.pointer_down()
+  wait(150ms)
+  tab.point_at(css("html"), seen_x + 1.0, seen_y)
+  tab.pointer_up()
+  expect pencil_marks(tab) == marks and ring_place(tab) == ring
+}
+
+test "on a still lid, a drag pencils the lines from the one where it starts to where it ends" {
+  tab = open_parcel(Order { size: :absurd, number: 3 })
+  tab.resize(1280, 900)
+  wait(1s)
+  tab.point_at(css("#pencil"), 618.0, 468.0)
+  tab.pointer_down()
+  tab.point_at(css("#pencil"), 738.0, 468.0)
+  tab.pointer_up()
+  expect pencil_marks(tab) == "Pencil marks: above J8, above K8, above L8"
 }
