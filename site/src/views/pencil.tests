@@ -1,6 +1,7 @@
+import random
 import test_tabs { BrowserTab, css, open_blank_tab, open_tab, wait }
-import ../helpers { cell_width, click_lid, open_parcel, pencil_marks, placed_in, tilt }
-import ../rules/grid { Cell }
+import ../helpers { cell_width, click_lid, middle_of, open_parcel, pencil_marks, placed_in, tilt }
+import ../rules/grid { Cell, Direction }
 import ../rules/order { BoxSize, Order }
 import ../rules/samples { at }
 
@@ -187,4 +188,44 @@ test "on a still lid, a drag pencils the lines from the one where it starts to w
   tab.point_at(css("#pencil"), 738.0, 468.0)
   tab.pointer_up()
   expect pencil_marks(tab) == "Pencil marks: above J8, above K8, above L8"
+}
+
+// A press may come before or after the box leans or settles, and the window may change as well.
+test "a press that barely moves is a tap on what was pressed, however the lid moves under it" {
+  set_time_limit(120s)
+  size = each(BoxSize.enormous, :absurd)
+  width = each(1280, 390)
+  tab = open_parcel(Order { size, number: 3 })
+  tab.resize(width, 700)
+  var rng = random.new(width + Int(size))
+  for _ in 0..8 {
+    cell = Cell { column: 1 + rng.below(size.columns - 2), row: 1 + rng.below(size.rows - 2) }
+    side = Direction.all.get(rng.below(5))
+    (x, y) = middle_of(size, cell)
+    half = cell_width(size) / 2
+    (aim_x, aim_y) = (F64(x + half * (side?.dx else 0)), F64(y + half * (side?.dy else 0)))
+
+    // The battery only goes up and down, so it's never out.
+    (tilted, delay) = (["up", "down"][rng.below(2)], Duration.from_ms(rng.below(600)))
+    (seen_x, seen_y) = seen_after(tab, tilted, delay, aim_x, aim_y)
+    tab.press(tilted)
+    wait(delay)
+    tab.point_at(css("html"), seen_x, seen_y)
+    tab.pointer_down()
+    if rng.below(3) == 0 { tab.resize(width + 80, 800) }
+    for _ in 0..2 {
+      wait(Duration.from_ms(rng.below(300)))
+      (slip_x, slip_y) = (F64(rng.below(7) - 3), F64(rng.below(7) - 3))
+      tab.point_at(css("html"), seen_x + slip_x, seen_y + slip_y)
+    }
+
+    tab.pointer_up()
+    expect (pencil_marks(tab), ring_place(tab)) == match side {
+      some(pressed) => ("Pencil marks: {cell.edge(pressed).name()}", none)
+      none => ("No pencil marks", placed_in(size, cell))
+    }
+
+    tab.resize(width, 700)
+    click_lid(tab, aim_x, aim_y)
+  }
 }
