@@ -9,6 +9,28 @@ pub data Spot { x: F64, y: F64 }
 
 pub data Stroke { from: Spot, to: Spot }
 
+// Where the pointer is on the lid, and where it is on the screen, in pixels.
+pub data Pointer { on_lid: Spot, screen_x: F64, screen_y: F64, cell_pixels: F64 }
+
+// The lid can lean, settle or scroll under a still hand. So a press is a tap on what was pressed
+// until the pointer has moved on the screen, and from then on it's a drag across the lid.
+pub type Press { began: Pointer, dragged_to: Spot? }
+
+pub fn Press.new(began: Pointer) -> Press { Press { began, dragged_to: none } }
+
+pub fn Press.move_to(edit self, pointer: Pointer) {
+  if @dragged_to is none and @began.is_near(pointer) { return }
+  @dragged_to = pointer.on_lid
+}
+
+pub fn Press.stroke(self) -> Stroke {
+  Stroke { from: @began.on_lid, to: @dragged_to else @began.on_lid }
+}
+
+fn Pointer.is_near(self, other: Pointer) -> Bool {
+  max((other.screen_x - @screen_x).abs(), (other.screen_y - @screen_y).abs()) < reach * @cell_pixels
+}
+
 // A stroke is straightened, as if by a ruler, along the grid line nearest to where it began.
 pub fn Stroke.edges(self, grid: Grid) -> List<Edge> {
   claim every edge in result { grid.is_inner(edge) }

@@ -72,3 +72,18 @@ test "on any grid, a stroke from one crossing to another picks the lines between
   expect line(c, a, d, b).edges(grid)
     == passed.map(row => Cell { column: at_line, row }.edge(:left))
 }
+
+// A cell is 40 pixels wide.
+fn pointer(x: F64, y: F64, screen_x: F64) -> Pointer {
+  Pointer { on_lid: Spot { x, y }, screen_x, screen_y: 0.0, cell_pixels: 40.0 }
+}
+
+test "a press is a tap until it has moved on the screen, and is then a drag wherever it goes" {
+  var press = Press(pointer(1.5, 1.0, 100.0))
+  press.move_to(pointer(3.0, 2.0, 111.0))
+  expect press.stroke() == line(1.5, 1.0, 1.5, 1.0)
+  press.move_to(pointer(1.825, 1.0, 113.0))
+  expect press.stroke() == line(1.5, 1.0, 1.825, 1.0)
+  press.move_to(pointer(3.0, 1.0, 100.0))
+  expect press.stroke() == line(1.5, 1.0, 3.0, 1.0)
+}

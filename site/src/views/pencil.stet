@@ -1,34 +1,34 @@
 // The player's own marks, on a clear sheet that lies over the lid and hears the pointer.
 import browser
 import ../rules/grid { Edge }
-import ../rules/stroke { Spot, Stroke }
+import ../rules/stroke { Pointer, Press, Spot }
 import ../session
 import ./plan { Plan, rim }
 
 const cross_shape = "M-13 -13L13 13M13 -13L-13 13"
 
 pub view Pencil(plan: Plan) {
-  // While no pointer is pressed, the stroke is the tap that a hovering mouse would make.
-  var pending: Stroke? = none
+  // While no pointer is pressed, this is the tap that a hovering mouse would make.
+  var pending: Press? = none
   var pressed_pointer: Int? = none
 
   fn press(event: PointerEvent) {
     if event.button != 0 or @pressed_pointer is not none { return }
     @pressed_pointer = event.id
-    @pending = tap_at(plan, event)
+    @pending = Press(locate(plan, event))
   }
 
   fn move(event: PointerEvent) {
     if @pressed_pointer is none {
-      @pending = tap_at(plan, event)
-    } else if @pressed_pointer == event.id and @pending is some(begun) {
-      @pending = Stroke { ..tap_at(plan, event), from: begun.from }
+      @pending = Press(locate(plan, event))
+    } else if @pressed_pointer == event.id and edit @pending is some(begun) {
+      begun.move_to(locate(plan, event))
     }
   }
 
   fn release(event: PointerEvent) {
     if @pressed_pointer != event.id { return }
-    if @pending is some(finished) { session.draw(finished) }
+    if @pending is some(finished) { session.draw(finished.stroke()) }
     lift()
   }
 
@@ -55,7 +55,7 @@ pub view Pencil(plan: Plan) {
     }
     for edge in session.crossed_out key edge.name() { <Cross plan={plan} edge={edge}/> }
     if @pending is some(pending) {
-      for edge in pending.edges(plan.grid) key edge.name() {
+      for edge in pending.stroke().edges(plan.grid) key edge.name() {
         <path class="pending" d={plan.line(edge)}/>
       }
     }
@@ -80,15 +80,16 @@ view Cross(plan: Plan, edge: Edge) {
 }
 
 // The browser's own offsets follow the lid as it leans, which `event.x` and `event.y` don't.
-fn tap_at(plan: Plan, event: PointerEvent) -> Stroke {
+fn locate(plan: Plan, event: PointerEvent) -> Pointer {
   pointer = browser.event_of(event.handle)?.as<MouseEvent>() else panic("a handler has its event")
   sheet = pointer.target?.as<Element>() else panic("only the sheet hears the pointer")
-  spot = Spot {
+  on_lid = Spot {
     x: (pointer.offset_x / F64(sheet.client_width) * plan.width() - rim) / plan.cell_size(),
     y: (pointer.offset_y / F64(sheet.client_height) * plan.height() - rim) / plan.cell_size(),
   }
 
-  Stroke { from: spot, to: spot }
+  cell_pixels = F64(sheet.client_width) / plan.width() * plan.cell_size()
+  Pointer { on_lid, screen_x: event.client_x, screen_y: event.client_y, cell_pixels }
 }
 
 // Goes along the edge and back, bowing by an amount that's always the same for that edge.
