@@ -3,9 +3,10 @@
 
 A page test can't hold up a read, so this drives the built site in Chromium.
 """
+import itertools
 import time
 
-from support.chromium import IN_ALL, run_checks
+from support.chromium import IN_ALL, SCORE, run_checks
 
 # The page's request gets its answer only once `answer` has been called.
 HOLD_UP_READS = """{
@@ -36,6 +37,11 @@ BATTERY = """[...document.querySelectorAll('.answer')]
 MARKS = "document.querySelector('#pencil').ariaLabel"
 IS_WARNED = """document.body.innerText.includes("this game won't be saved")"""
 OFFERS_DISCARD = "document.body.innerText.includes('Discard the old save')"
+ANSWER_IN_TWO_SECONDS = HOLD_UP_READS + """
+  setTimeout(answer, 2000)
+  window.wasWarned = false
+  new MutationObserver(() => { wasWarned ||= document.querySelector(".alert") !== null })
+    .observe(document, { childList: true, subtree: true })"""
 
 
 def save_a_game(tab):
@@ -65,4 +71,67 @@ def a_read_that_is_never_answered_lets_me_play_unsaved(tab):
     expect_the_saved_game(tab.open_another(), in_all)
 
 
-run_checks(a_read_that_is_never_answered_lets_me_play_unsaved)
+# Case 5.
+def a_late_answer_brings_the_saved_game_unless_i_have_played(tab):
+    in_all = save_a_game(tab)
+    prompt = tab.open_another(ANSWER_IN_TWO_SECONDS)
+    played, idle = tab.open_another(HOLD_UP_READS), tab.open_another(HOLD_UP_READS)
+    for waiting in [played, idle]:
+        waiting.expect(IS_WARNED, True)
+    expect_the_saved_game(prompt, in_all)
+    assert not prompt.run("wasWarned")
+
+    played.tilt("left down")
+    played.run("answer()")
+    played.visit("huge-1")
+    played.expect(IS_WARNED, False)
+    played.visit("large-1")
+    assert played.run(f"[{BATTERY}, {IS_WARNED}, {OFFERS_DISCARD}]") == ["C3", True, False]
+    played.tilt("left")
+    expect_the_saved_game(tab.open_another(), in_all)
+
+    idle.run("answer()")
+    expect_the_saved_game(idle, in_all)
+    idle.tilt("down")
+    tab.open_another().expect(BATTERY, "C3")
+
+
+def however_the_read_ends_play_goes_on_and_is_saved_just_when_there_is_no_warning(tab):
+    """Each case has a parcel of its own, whose save has two tilts. None can be won in five."""
+    cases = list(itertools.product(["never", "read", "refused"], [False, True]))
+    tabs = [tab.open_another(HOLD_UP_READS) for _ in cases]
+    for number, waiting in enumerate(tabs, 1):
+        waiting.visit(f"absurd-{number}")
+        tab.visit(f"absurd-{number}")
+        tab.tilt("up down")
+    time.sleep(6)
+
+    for number, (waiting, (ending, plays_first)) in enumerate(zip(tabs, cases), 1):
+        case = f"{ending}, {'played' if plays_first else 'idle'}"
+        assert waiting.run(f"[{IS_WARNED}, {OFFERS_DISCARD}]") == [True, False], f"{case}: no warning"
+        if plays_first:
+            waiting.press("up", shift=True)
+            waiting.expect(f"{MARKS} !== 'No pencil marks'", True)
+        if ending != "never":
+            waiting.run(f"answer({{ isRefused: {str(ending == 'refused').lower()} }})")
+        if ending == "read":
+            waiting.visit("large-1")
+            waiting.expect(IS_WARNED, False)
+            waiting.visit(f"absurd-{number}")
+
+        is_saved = ending == "read" and not plays_first
+        waiting.tilt("left")
+        assert waiting.tilts() == (3 if is_saved else 1), case
+        assert waiting.run(f"[{IS_WARNED}, {OFFERS_DISCARD}]") == [not is_saved, False], case
+
+        # Nothing shows when a save isn't made, so this pause allows time for a wrong one.
+        time.sleep(1)
+        tab.visit(f"absurd-{number}")
+        tab.expect(f"[parseInt({SCORE}), {MARKS}]", [3 if is_saved else 2, "No pencil marks"])
+
+
+run_checks(
+    however_the_read_ends_play_goes_on_and_is_saved_just_when_there_is_no_warning,
+    a_read_that_is_never_answered_lets_me_play_unsaved,
+    a_late_answer_brings_the_saved_game_unless_i_have_played,
+)
