@@ -7,8 +7,12 @@ from support.chromium import IN_ALL, STEPS, run_checks
 # Column E has no partitions across it, so none of these is a surprise.
 LONGEST_PLAN = "right " + "up down " * 19 + "up"
 
-# The request never gets an answer.
-HOLD_UP_READS = "IDBFactory.prototype.open = () => new EventTarget()"
+# The request never gets an answer, and however slow this machine is, the page doesn't give up on it.
+HOLD_UP_READS = """{
+  IDBFactory.prototype.open = () => new EventTarget()
+  const set = setTimeout
+  window.setTimeout = (work, delay, ...rest) => set(work, delay > 4000 ? 1e9 : delay, ...rest)
+}"""
 
 
 def the_longest_plan_runs_to_its_end_while_another_parcel_is_played(tab):

@@ -21,6 +21,9 @@ claim before Progress.cut_open(_) { dialog.confirm returned true }
 // A save is never discarded unless the player has said yes for that very parcel.
 claim before depot.discard_save(discarded) { session.agrees_to_discard(discarded) returned true }
 
+// Only these save a game, and each has the claim that the browser has handed over the saves.
+claim never uses depot.save except [depot.change, depot.discard_save]
+
 // Only a tilt plays a tone, and `tilt` has the claim that Sound is on.
 claim never uses sound.play except [session.tilt]
 

@@ -10,6 +10,7 @@ import ./rules/parcel { Parcel }
 import ./rules/progress { Progress }
 
 const first_order = Order { size: :large, number: 1 }
+const patience = 5s
 
 live saved = storage.records<Progress>("parcels")
 live other_tabs = storage.watch("parcels/", on.outside_change: give_way())
@@ -17,6 +18,8 @@ live last_played = storage.slot("last-played", "")
 
 // Games that stand in for saved ones that couldn't be read. They last as long as the page does.
 var stand_ins = Map<Text, Progress>()
+
+var is_out_of_patience = false
 
 // For each game that's on its way to the disk, the save that it's meant to replace.
 var replacing = Map<Text, Progress?>()
@@ -26,24 +29,34 @@ var resumed = Order.from_code(@last_played.value) else first_order
 
 live linked = Order.from_code(router.query("parcel") else @resumed.code())
 
-pub live is_loading = @saved.is_loading
+// A read that's overdue counts as refused, until its answer comes.
+pub live is_loading = @saved.is_loading and not @is_out_of_patience
 pub live is_link_broken = @linked is none
 pub live current = @linked else @resumed
-
-// Whether saving this parcel's game might replace one that the player hasn't been shown. A stand-in
-// is saved only by `discard_save`, even if a later read works.
-pub live is_save_unread =
-  @saved.is_unavailable or is_damaged(@current) or @stand_ins.has(@current.code())
+pub live is_save_unread = not @is_loading and not can_save(@current)
 
 // Every parcel that has been played, from the smallest up.
 pub live begun = (@saved.all.keys() + @stand_ins.keys().filter(code => not @saved.all.has(code)))
   .filter_map(code => Order.from_code(code))
   .sorted_by(it => (Int(it.size), it.number))
 
+task wait_for_saves {
+  await sleep(patience)
+  @is_out_of_patience = true
+}
+
 pub fn link(to: Order) -> Href { "?parcel={to.code()}" }
 
 pub fn progress_on(wanted: Order) -> Progress {
   @stand_ins.get(wanted.code()) else saved_game(wanted) else Progress()
+}
+
+fn has_read_saves() -> Bool { not @saved.is_loading and not @saved.is_unavailable }
+
+// Saving mustn't replace a game that the player hasn't been shown. A stand-in is saved only by
+// `discard_save`, even if a later read works.
+fn can_save(wanted: Order) -> Bool {
+  has_read_saves() and not is_damaged(wanted) and not @stand_ins.has(wanted.code())
 }
 
 fn saved_game(wanted: Order) -> Progress? {
@@ -70,11 +83,13 @@ pub fn save_rub_out(packed: Parcel, help: Assistance) {
   change(it => mistakes.rub_out(edit it, packed.carton, help))
 }
 
-// A save that the browser refused to read may be a good one.
-pub fn can_discard(wanted: Order) -> Bool { not @saved.is_unavailable and is_damaged(wanted) }
+// A save that the browser hasn't read may be a good one.
+pub fn can_discard(wanted: Order) -> Bool { has_read_saves() and is_damaged(wanted) }
 
 // Saves the game that's shown in place of a damaged save. Returns false if there's no such save.
 pub fn discard_save(wanted: Order) -> Bool {
+  claim before save(_, _) { last has_read_saves returned true }
+
   if not can_discard(wanted) { return false }
   save(wanted.code(), progress_on(wanted))
   @stand_ins.swap_remove(wanted.code())
@@ -83,15 +98,17 @@ pub fn discard_save(wanted: Order) -> Bool {
 
 // This is private, since a closure could swap the whole game and so get around Progress's claims.
 fn change(make_change: fn(edit Progress)) {
-  // Saving now would replace a game that's still being read.
-  if @saved.is_loading { return }
+  claim before save(_, _) { last has_read_saves returned true }
+
+  // The saved game may be about to appear.
+  if @is_loading { return }
   var changed = progress_on(@current)
   make_change(edit changed)
   if changed == progress_on(@current) { return }
-  if @is_save_unread {
-    @stand_ins[@current.code()] = changed
-  } else {
+  if can_save(@current) {
     save(@current.code(), changed)
+  } else {
+    @stand_ins[@current.code()] = changed
   }
 
   @last_played.set(@current.code())
