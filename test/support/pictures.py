@@ -10,14 +10,18 @@ KEEP = """(async (name, png) => {
   const image = await createImageBitmap(new Blob([bytes]))
   const canvas = new OffscreenCanvas(image.width, image.height).getContext("2d")
   canvas.drawImage(image, 0, 0)
-  window[name] = new Uint32Array(canvas.getImageData(0, 0, image.width, image.height).data.buffer)
+  const pixels = new Uint32Array(canvas.getImageData(0, 0, image.width, image.height).data.buffer)
+  const isSolid = index => pixels[index] >>> 24 === 255
+
+  // An edge is smoothed differently from one picture to the next, so it doesn't count as inside.
+  const isInside = index => [0, -1, 1, -image.width, image.width].every(by => isSolid(index + by))
+  window[name] = { pixels, isSolid, isInside }
 })"""
 RESTYLE = """(rules => {
   const sheet = new CSSStyleSheet()
   sheet.replaceSync(rules)
   document.adoptedStyleSheets = [sheet]
 })"""
-IS_SOLID = "(pixel => pixel >>> 24 === 255)"
 
 # A layer in 3D is resampled, by a fraction of a pixel that depends on what's in it.
 FLAT = """.rig { perspective: none !important } .carton { transform-style: flat !important }
@@ -51,28 +55,29 @@ def alone(parts):
         :is({parts}), :is({parts}) * {{ visibility: visible !important }}"""
 
 
-def share_of_ink(tab, parts, condition, rules=""):
-    """The share of the parts' solid pixels at whose `index` the condition holds."""
-    keep(tab, "ink", alone(parts) + rules)
+def expect_none(tab, among, condition, message):
+    """The condition mustn't hold at the `index` of any pixel that `among` picks."""
     found, total = tab.run(f"""{{
-      const solid = [...ink.keys()].filter(index => {IS_SOLID}(ink[index]));
-      [solid.filter(index => {condition}).length, solid.length]
+      const picked = [...ink.pixels.keys()].filter({among});
+      [picked.filter(index => {condition}).length, picked.length]
     }}""")
-    assert total > 0, f"nothing is drawn for {parts}"
-    return found / total
+    assert total > 0, f"{message}, since nothing is drawn"
+    assert found == 0, f"{message}, at {found / total:.1%} of the pixels"
 
 
 def expect_plain(tab, parts, where, rules=""):
-    """These parts have to look just as they would with nothing else on the page."""
+    """Nothing may be drawn over these parts. They're painted one color, so that anything shows."""
+    rules += f":is({parts}), :is({parts}) * {{ fill: #f0f !important; stroke: #f0f !important }}"
     settle(tab)
     keep(tab, "whole", rules)
-    share = share_of_ink(tab, parts, "whole[index] !== ink[index]", rules)
-    assert share == 0, f"{where}: {share:.1%} of {parts} is hidden"
+    keep(tab, "ink", alone(parts) + rules)
+    expect_none(tab, "ink.isInside", "whole.pixels[index] !== ink.pixels[index]",
+                f"{where}: {parts} can't be seen")
 
 
 def expect_apart(tab, parts, others, where, rules=""):
     """Whichever is on top, none of these parts may be drawn where one of the others is."""
     settle(tab)
     keep(tab, "others", alone(others) + rules)
-    share = share_of_ink(tab, parts, f"{IS_SOLID}(others[index])", rules)
-    assert share == 0, f"{where}: {share:.1%} of {parts} lies on {others}"
+    keep(tab, "ink", alone(parts) + rules)
+    expect_none(tab, "ink.isSolid", "others.isInside(index)", f"{where}: {parts} lies on {others}")
