@@ -175,3 +175,35 @@ test "no number on a route overlaps another" {
 fn back(move: Move) -> Move {
   Move { direction: Direction.all[(Int(move.direction) + 2) % 4], from: move.to, to: move.from }
 }
+
+// The route ends at the hand hole, so no leg sets out from there.
+test "the winning picture is clear of anywhere that a wall or a route's number could be" {
+  set_time_limit(120s)
+  ordered = Order { size: each(BoxSize.large, :huge, :enormous, :absurd), number: 1 }
+  (packed, layout) = (packer.pack(ordered), Plan { grid: ordered.size.grid() })
+  tab = open_parcel(ordered)
+  tab.resize(each(1280, 390), 800)
+  for direction in packed.shortest_route(packed.start) { tab.press(direction.name) }
+  wait(3s)
+
+  (lid, prize) = (tab.bounding_box(css("#pencil")), tab.bounding_box(css(".prize")))
+  units = layout.width() / lid.width
+  (x, y) = (prize.x + prize.width / 2.0 - lid.x, prize.y + prize.height / 2.0 - lid.y)
+  hole = layout.center(packed.carton.hole)
+  expect (x * units - hole.x).hypot(y * units - hole.y) < 0.5
+
+  // A partition is 10 wide.
+  radius = max(prize.width, prize.height) / 2.0 * units
+  expect layout.cell_size() / 4.0 < radius <= layout.cell_size() / 2.0 - 5.0
+  for side in Direction.all {
+    from = packed.carton.hole.neighbor(side)
+    for leg in Direction.all.map(direction => Move {
+      direction,
+      from,
+      to: from.neighbor(direction),
+    }) {
+      spot = number_spot(layout, leg, [leg])
+      expect (spot.x - hole.x).hypot(spot.y - hole.y) >= radius + number_radius(layout)
+    }
+  }
+}
