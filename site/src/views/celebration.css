@@ -9,8 +9,8 @@
   animation: fly 1.7s cubic-bezier(0.1, 0.8, 0.3, 1) 500ms;
 }
 
-.prize { scale: 1.45; animation: pop-out 600ms cubic-bezier(0.3, 2.4, 0.5, 1) 500ms backwards; }
-.prize circle { fill: var(--paper); stroke: var(--yellow); stroke-width: 3; filter: drop-shadow(0 3px 3px #0007); }
+.prize { animation: pop-out 600ms cubic-bezier(0.3, 2.4, 0.5, 1) 500ms backwards; }
+.prize circle { fill: var(--paper); stroke: var(--yellow); stroke-width: 3; }
 
 @keyframes fly {
   0%, 75% { opacity: 1; }
@@ -18,5 +18,5 @@
 }
 
 @keyframes pop-out {
-  from { opacity: 0; scale: 0.6; }
+  from { opacity: 0; scale: 0.4; }
 }

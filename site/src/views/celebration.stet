@@ -15,6 +15,8 @@ pub view Celebration(plan: Plan, hole: Cell) {
         <path class="peanut" d="M-12 6q3 -14 12 -6t12 -6" style.--flight="{110 + index * 9}px"/>
       </g>
     }
-    <g class="prize"><circle r="33"/><Battery/></g>
+
+    // It stays, so it's scaled with the cell, to keep off the walls and the route's numbers.
+    <g transform="scale({plan.zoom()})"><g class="prize"><circle r="35"/><Battery/></g></g>
   </g>
 }
