@@ -1,5 +1,7 @@
-import test_tabs { css }
-import ../helpers { click_lid, open_parcel, paths, pencil_marks, placed_in, plan, stops }
+import test_tabs { BoundingBox, BrowserTab, css }
+import ../helpers {
+  click_lid, middle_of, open_parcel, paths, pencil_marks, placed_in, plan, press_each, stops,
+}
 import ../rules/order { Order }
 import ../rules/samples { at }
 
@@ -35,4 +37,52 @@ test "on a phone, a badge lies over a pencil wall, which can still be tapped thr
   expect tab.bounding_box(css(".ghost-stops")) == tab.bounding_box(css("#pencil"))
   click_lid(tab, 228.0, 61.0)
   expect pencil_marks(tab) == "No pencil marks"
+}
+
+// How far apart two boxes are, across or down. It's negative if they overlap.
+fn distance(one: BoundingBox, other: BoundingBox) -> F64 {
+  across = max(one.x - other.x - other.width, other.x - one.x - one.width)
+  down = max(one.y - other.y - other.height, other.y - one.y - one.height)
+  max(across, down)
+}
+
+// On a phone, two badges that are closer than this many pixels look joined.
+const least_gap = 1.5
+
+fn expect_badges_apart(tab: BrowserTab) {
+  badges = tab.bounding_boxes(css(".ghost-stop rect"))
+  for index, one in badges {
+    for other in badges[..index] { expect distance(one, other) >= least_gap }
+  }
+}
+
+// The labels of the badges in a cell of an Absurd lid.
+fn labels_at(tab: BrowserTab, name: Str) -> List<Text> {
+  (x, y) = middle_of(:absurd, at(name))
+  tab.texts(css(".ghost-stop[transform='translate({x} {y})']"))
+}
+
+fn plan_beside_a_wall(steps: Str) -> BrowserTab {
+  tab = open_parcel(Order { size: :absurd, number: 3 })
+  tab.resize(390, 800)
+  click_lid(tab, 708.0, 498.0)
+  press_each(tab, "p {steps}")
+  tab
+}
+
+// Cases 7 and 8 of "Five faults". The wall is K8–L8.
+test "a shared badge leaves the one in the next cell to be read" {
+  tab = plan_beside_a_wall("right down up left down right left right")
+  expect labels_at(tab, "L8") == ["2"] and labels_at(tab, "K8") == ["6,8"]
+  expect_badges_apart(tab)
+  press_each(tab, "left right")
+  expect labels_at(tab, "L8") == ["2"] and labels_at(tab, "K8") == ["6,8…"]
+  expect_badges_apart(tab)
+  expect stops(tab) == "L4 L8 L1 A1 A8 K8 A8 K8 A8 K8"
+}
+
+test "so does one whose numbers have two digits" {
+  tab = plan_beside_a_wall("left right ".repeat(5) + "down up left down right left right")
+  expect labels_at(tab, "L8") == ["11"] and labels_at(tab, "K8") == ["15,17"]
+  expect_badges_apart(tab)
 }
