@@ -1,7 +1,7 @@
 // The planned route, as it's drawn on the lid.
+import ../rules/badges { Badge }
 import ../rules/chart { Ghost }
-import ../rules/game { Move }
-import ../rules/grid { Cell, Direction }
+import ../rules/grid { Cell }
 import ./battery { Outline }
 import ./plan { Plan, heading }
 
@@ -21,45 +21,21 @@ pub view GhostRoute(plan: Plan, ghost: Ghost) {
 
 // The numbers have a sheet of their own, over the pencil's, so that no mark can hide one.
 pub view GhostStops(plan: Plan, ghost: Ghost) {
+  live stops = badges.numbered_stops(ghost.moves)
+  live cell_size = plan.cell_size().to_int() else panic("a cell has a size")
+
   <svg class="ghost-stops" viewBox="0 0 {plan.width()} {plan.height()}" aria-hidden="true">
-    for index, stop in numbered_stops(ghost.moves) key index {
-      <Badge plan={plan} stop={stop}/>
+    for index, stop in @stops.keys() key index {
+      <GhostStop plan={plan} cell={stop.cell} badge={badges.badge(@stops, stop, @cell_size)}/>
     }
   </svg>
 }
 
-// Steps that end in one cell, going the same way, share a badge.
-data Stop { cell: Cell, direction: Direction, numbers: List<Int> = [] }
-
-fn numbered_stops(moves: [Move]) -> List<Stop> {
-  var stops = Map<(Cell, Direction), Stop>()
-  for index, move in moves {
-    (cell, direction) = (move.to, move.direction)
-    stops.get_or_insert((cell, direction), Stop { cell, direction }).numbers.push(index + 1)
-  }
-
-  stops.values()
-}
-
-// There's room for two numbers, and the slip has the rest.
-fn Stop.label(self) -> Text {
-  match @numbers {
-    [only] => "{only}"
-    [first, second] => "{first},{second}"
-    else => "{@numbers[0]},{@numbers[1]}…"
-  }
-}
-
-// Each direction has its own corner of the cell. A badge is the same size on every lid.
-view Badge(plan: Plan, stop: Stop) {
-  live across = stop.direction.dx - stop.direction.dy
-  live down = stop.direction.dx + stop.direction.dy
-  live width = max(28, 6 + 11 * stop.label().char_count())
-
-  <g class="ghost-stop" transform="translate({plan.center(stop.cell).pair()})">
-    <g transform="translate({@across * (@width / 2 + 3)} {@down * 17})">
-      <rect x={-@width / 2} y="-14" width={@width} height="28" rx="14"/>
-      <text>{stop.label()}</text>
+view GhostStop(plan: Plan, cell: Cell, badge: Badge) {
+  <g class="ghost-stop" transform="translate({plan.center(cell).pair()})">
+    <g transform="translate({badge.left} {badge.top})">
+      <rect width={badge.width} height={badge.height} rx="14"/>
+      <text x={F64(badge.width) / 2.0} y={F64(badge.height) / 2.0}>{badge.label}</text>
     </g>
   </g>
 }

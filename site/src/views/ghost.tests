@@ -1,8 +1,12 @@
-import test_tabs { BoundingBox, BrowserTab, css }
+import json
+import random
+import test_tabs { BoundingBox, BrowserTab, css, wait }
 import ../helpers {
   click_lid, middle_of, open_parcel, paths, pencil_marks, placed_in, plan, press_each, stops,
 }
-import ../rules/order { Order }
+import ../rules/grid { Direction, Edge, Grid }
+import ../rules/order { BoxSize, Order }
+import ../rules/progress { Progress }
 import ../rules/samples { at }
 
 with test_tabs
@@ -85,4 +89,42 @@ test "so does one whose numbers have two digits" {
   tab = plan_beside_a_wall("left right ".repeat(5) + "down up left down right left right")
   expect labels_at(tab, "L8") == ["11"] and labels_at(tab, "K8") == ["15,17"]
   expect_badges_apart(tab)
+}
+
+// A corridor that winds from A2 along the top two rows, turning in every cell, and steps that
+// follow it and push against its walls.
+fn crowded_plan(grid: Grid, seed: Int) -> (Progress, List<Direction>) {
+  var rng = random.new(seed), walls = List<Edge>(), steps = List<Direction>(), cell = at("A2")
+  turns = [Direction.up, :right, :down, :right]
+  for index in 0..2 * grid.columns - 2 {
+    (came, goes) = (turns[index % 4], turns[(index + 1) % 4])
+    from = cell
+    cell = from.neighbor(came)
+    walled = Direction.all.filter(side => side != goes and cell.neighbor(side) != from)
+    walls += walled.map(side => cell.edge(side))
+    steps.push(came)
+    for _ in 0..rng.below(5) { steps.push(walled[rng.below(2)]) }
+  }
+
+  var notes = Progress()
+  notes.pencil(walls.filter(edge => grid.is_inner(edge)))
+  (notes, steps)
+}
+
+test "however crowded a plan is, each badge stands apart and holds its own numbers" {
+  set_time_limit(120s)
+  ordered = Order { size: each(BoxSize.absurd, :enormous), number: 3 }
+  (notes, steps) = crowded_plan(ordered.size.grid(), each(1, 2, 3))
+  tab = open_parcel(ordered)
+  tab.store_file("parcels/{ordered.code()}", json.encode(notes).bytes)
+  tab.resize(390, 800)
+  press_each(tab, "{"i j ".repeat(12)} k p {steps.map(step => step.name).join(" ")}")
+  wait(1s)
+  expect_badges_apart(tab)
+  texts = tab.bounding_boxes(css(".ghost-stop text"))
+  expect texts.size >= 10
+  for index, badge in tab.bounding_boxes(css(".ghost-stop rect")) {
+    expect badge.x <= texts[index].x
+      and texts[index].x + texts[index].width <= badge.x + badge.width
+  }
 }
