@@ -34,8 +34,15 @@ pub view GhostStops(plan: Plan, ghost: Ghost) {
 view GhostStop(plan: Plan, cell: Cell, badge: Badge) {
   <g class="ghost-stop" transform="translate({plan.center(cell).pair()})">
     <g transform="translate({badge.left} {badge.top})">
-      <rect width={badge.width} height={badge.height} rx="14"/>
-      <text x={F64(badge.width) / 2.0} y={F64(badge.height) / 2.0}>{badge.label}</text>
+      <rect width={badge.width} height={badge.height} rx="10"/>
+      <text
+        x={F64(badge.width) / 2.0}
+        y={F64(badge.height) / 2.0}
+        textLength={badge.label_width}
+        lengthAdjust="spacingAndGlyphs"
+      >
+        {badge.label}
+      </text>
     </g>
   </g>
 }
