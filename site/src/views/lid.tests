@@ -66,3 +66,16 @@ test "the words on a new parcel don't tell whether there's a partition beside it
 
   expect places[0] == places[1] and places[0].all(place => place is not none)
 }
+
+// No. 88 starts just above its hole and No. 25 just below, each with a partition between.
+test "a word that makes way for a wall doesn't land on the start's" {
+  (number, toward_hole) = each((88, "down"), (25, "up"))
+  tab = open_parcel(Order { size: :huge, number })
+  tab.resize(390, 800)
+  tab.click("Walls too")
+  press_each(tab, "{toward_hole} left right")
+  if each(false, true) { cut_open(tab) }
+  wait(1s)
+  start = tab.bounding_box(css(".start text"))
+  expect tab.bounding_boxes(css(".hand-hole text")).map(it => it.overlaps(start)) == [false, false]
+}
