@@ -108,7 +108,8 @@ def however_the_read_ends_play_goes_on_and_is_saved_just_when_there_is_no_warnin
 
     for number, (waiting, (ending, plays_first)) in enumerate(zip(tabs, cases), 1):
         case = f"{ending}, {'played' if plays_first else 'idle'}"
-        assert waiting.run(f"[{IS_WARNED}, {OFFERS_DISCARD}]") == [True, False], f"{case}: no warning"
+        assert waiting.run(IS_WARNED), f"{case}: no warning"
+        assert not waiting.run(OFFERS_DISCARD), case
         if plays_first:
             waiting.press("up", shift=True)
             waiting.expect(f"{MARKS} !== 'No pencil marks'", True)
