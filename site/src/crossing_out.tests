@@ -3,16 +3,13 @@
 import json
 import test_tabs { BrowserTab, css, wait }
 import ./helpers {
-  click_lid, cut_open, in_all, is_planning, open_parcel, paths, pencil, pencil_marks, placed_in,
-  plan, plan_note, score, stops, tilt,
+  attribute_of_each, click_lid, cut_open, in_all, is_at, is_planning, open_first, paths, pencil,
+  pencil_marks, plan, plan_note, score, stops, tilt,
 }
-import ./rules/order { Order }
 import ./rules/progress { Progress }
 import ./rules/samples { at }
 
 with test_tabs
-
-fn open_first() -> BrowserTab { open_parcel(Order { size: :large, number: 1 }) }
 
 // Pencils or rubs out walls with names such as "C2–C3".
 fn pencil_walls(tab: BrowserTab, names: Str) {
@@ -23,12 +20,7 @@ fn pencil_walls(tab: BrowserTab, names: Str) {
 }
 
 // Where the crosses are in the picture of the lid.
-fn crosses(tab: BrowserTab) -> List<Text> {
-  List.filled_by(
-    tab.count(css(".cross")),
-    index => tab.attribute(css(":nth-child({index + 1} of .cross)"), "transform") else "",
-  )
-}
+fn crosses(tab: BrowserTab) -> List<Text> { attribute_of_each(tab, ".cross", "transform") }
 
 const on_c2_c3 = "translate(348 288)"
 const on_c2_d2 = "translate(408 228)"
@@ -37,10 +29,6 @@ fn sentence(tab: BrowserTab) -> Text { tab.texts(css(".mistakes p")).join("") }
 
 fn has_none_crossed_out(tab: BrowserTab) -> Bool {
   tab.count(css(".cross, .mistakes")) == 0 and not tab.is_visible("Rub them out")
-}
-
-fn is_battery_at(tab: BrowserTab, name: Str) -> Bool {
-  tab.attribute(css(".marker > g"), "transform") == placed_in(:large, at(name))
 }
 
 fn saved_game(tab: BrowserTab) -> Progress {
@@ -90,7 +78,7 @@ test "case 3: the button rubs out every crossed-out wall, named or not, and noth
   expect saved_game(tab).penciled == Set.of([at("C3").edge(:down), at("A1").edge(:down)])
   expect paths(tab, ".bumped") + paths(tab, ".track") == drawn and drawn.size == 7
   expect saved_game(tab).findings == earlier.findings and saved_game(tab).tilts == earlier.tilts
-  expect is_battery_at(tab, "A4") and score(tab) == ["4", "5", "–"] and in_all(tab) == "4"
+  expect is_at(tab, ".marker > g", "A4") and score(tab) == ["4", "5", "–"] and in_all(tab) == "4"
 }
 
 test "case 4: a crossed-out wall stops the ghost until it's rubbed out" {
@@ -118,7 +106,7 @@ test "case 5: rubbing them out ends a run" {
   wait(510ms)
   tab.click("Rub them out")
   wait(2s)
-  expect is_battery_at(tab, "E1") and score(tab)[0] == "2" and in_all(tab) == "3"
+  expect is_at(tab, ".marker > g", "E1") and score(tab)[0] == "2" and in_all(tab) == "3"
   expect is_planning(tab) and tab.count(css(".steps li")) == 0
   expect pencil_marks(tab) == "No pencil marks"
 }
@@ -178,7 +166,7 @@ test "rubbing them out leaves an unreadable save alone, and the keys go on worki
   tilt(tab, "left")
   tab.press_in("Rub them out", "enter")
   tab.press("down")
-  expect pencil_marks(tab) == "No pencil marks" and is_battery_at(tab, "C3")
+  expect pencil_marks(tab) == "No pencil marks" and is_at(tab, ".marker > g", "C3")
   expect tab.stored_file("parcels/large-1")?.text() == "damaged"
 }
 

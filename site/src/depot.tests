@@ -1,15 +1,13 @@
 import json
 import test_tabs { BrowserTab, css, open_blank_tab, open_tab, wait }
 import ./helpers {
-  boast, click_lid, cut_open, in_all, logged_totals, open_parcel, pencil_marks, score,
-  shortest_route, tilt,
+  boast, click_lid, cut_open, in_all, logged_totals, open_first, open_parcel, pencil, pencil_marks,
+  score, shortest_route, tilt, title,
 }
 import ./rules/grid { Cell, Direction, Edge, Orientation }
 import ./rules/packer
 
 with test_tabs
-
-fn title(tab: BrowserTab) -> Text { tab.texts(css("aside h2")).join("") }
 
 test "each parcel keeps its own game and marks" {
   tab = open_tab("/")
@@ -88,7 +86,7 @@ test "a game that the first release saved is still read" {
 
 // Case 8 of "Plan a route on my own map".
 test "the total of a save from before tilts were counted is unknown for good" {
-  tab = open_parcel(first_order)
+  tab = open_first()
   tab.store_file(
     "parcels/large-1",
     """
@@ -106,7 +104,7 @@ test "the total of a save from before tilts were counted is unknown for good" {
 }
 
 test "three tabs that play one parcel with no pause keep each other's record, map and open box" {
-  tabs = List.filled_by(3, _ => open_parcel(first_order))
+  tabs = List.filled_by(3, _ => open_first())
   if each(false, true) { tabs[1].hide() }
   tabs[0].press("shift+up")
   for turn, direction in "up {shortest_route}".words().list() {
@@ -126,7 +124,7 @@ test "three tabs that play one parcel with no pause keep each other's record, ma
 
 test "a saved game that can't be read is left alone, and the parcel can still be played" {
   from_a_later_release = `{"tilts":["shake"],"best":{"tilts":6,"par":5}}`
-  tab = open_parcel(first_order)
+  tab = open_first()
   tab.store_file("parcels/large-1", from_a_later_release.bytes)
   tab.reload()
   tilt(tab, "up right {shortest_route}")
@@ -172,7 +170,7 @@ test "the page saves over a game only if it has shown the player that game" (
 ) {
   set_time_limit(120s)
   save = damaged_save(damage)
-  tab = open_parcel(first_order)
+  tab = open_first()
   tab.store_file("parcels/large-1", save)
   tab.reload()
   was_shown = score(tab) != ["0", "5", "–"]
@@ -200,7 +198,7 @@ test "a save with a mark off the lid, or a record below par, counts as unreadabl
     `{"penciled":[{"column":-2,"row":1,"orientation":"vertical"}]}`,
     `{"best":{"tilts":1,"par":5}}`,
   )
-  tab = open_parcel(first_order)
+  tab = open_first()
   tab.store_file("parcels/large-1", save.bytes)
   tab.reload()
   tab.press("shift+up")
@@ -225,7 +223,7 @@ test "a saved mark of any kind is drawn if it's inside its box, and refused if i
     else => "\{\"findings\":\{\"bumped\":[{mark}]\}\}"
   }
 
-  tab = open_parcel(first_order)
+  tab = open_first()
   tab.click("Walls too")
   tab.store_file("parcels/large-1", save.bytes)
   is_inside =
@@ -237,7 +235,7 @@ test "a saved mark of any kind is drawn if it's inside its box, and refused if i
 const cut_short = `{"tilts":["le`
 
 fn open_cut_short() -> BrowserTab {
-  tab = open_parcel(first_order)
+  tab = open_first()
   tab.store_file("parcels/large-1", cut_short.bytes)
   tab.reload()
   tab
@@ -290,7 +288,7 @@ test "a save can be discarded before any tilt, and the parcel then saves as usua
 
 test "a yes leaves alone a game that another tab saved while the question was showing" {
   first = open_cut_short()
-  second = open_parcel(first_order)
+  second = open_first()
   if each(false, true) { tilt(first, "down") }
   first.click("Discard the old save")
   if each(false, true) { first.hide() }
@@ -330,7 +328,7 @@ test "every kind of save that can't be understood can be discarded" {
     `{"best":{"tilts":1,"par":5}}`.bytes,
     `{"penciled":[{"column":-2,"row":1,"orientation":"vertical"}]}`.bytes,
   ]
-  tab = open_parcel(first_order)
+  tab = open_first()
   tab.store_file("parcels/large-1", saves[each(0..saves.size)])
   tab.reload()
   tilt(tab, "left")
@@ -341,7 +339,7 @@ test "every kind of save that can't be understood can be discarded" {
 
 test "a discard that couldn't be saved doesn't later replace another tab's record" {
   first = open_cut_short()
-  second = open_parcel(first_order)
+  second = open_first()
   first.set_storage_full(true)
   discard(first)
   first.set_storage_full(false)
@@ -355,7 +353,7 @@ test "a discard that couldn't be saved doesn't later replace another tab's recor
 
 test "a game that's waiting for room is saved later, unless another tab has saved that parcel" {
   is_cut_short = each(false, true)
-  waiting = if is_cut_short { open_cut_short() } else { open_parcel(first_order) }
+  waiting = if is_cut_short { open_cut_short() } else { open_first() }
   tilt(waiting, "left")
   waiting.set_storage_full(true)
   if is_cut_short { discard(waiting) }

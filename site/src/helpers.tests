@@ -27,6 +27,16 @@ pub fn open_parcel(ordered: Order, browser: Str = "tab") -> BrowserTab {
   tab
 }
 
+pub fn open_first(browser: Str = "tab") -> BrowserTab {
+  open_parcel(Order { size: :large, number: 1 }, browser: browser)
+}
+
+pub fn title(tab: BrowserTab) -> Text { tab.texts(css("aside h2")).join("") }
+
+fn size_shown(tab: BrowserTab) -> BoxSize {
+  BoxSize.from_name(title(tab).cut(' ').0.lower_ascii()) else panic("a title begins with a size")
+}
+
 pub fn cut_open(tab: BrowserTab) {
   tab.click("Cut it open")
   tab.click("Cut the tape")
@@ -70,12 +80,19 @@ pub fn click_lid(tab: BrowserTab, x: F64, y: F64) {
 
 pub fn pencil_marks(tab: BrowserTab) -> Text? { tab.attribute(css("#pencil"), "aria-label") }
 
-// The shapes of the paths that have this class, which have to be siblings.
-pub fn paths(tab: BrowserTab, class: Str) -> List<Text> {
+// The elements that have this class have to be siblings.
+pub fn attribute_of_each(tab: BrowserTab, class: Str, name: Str) -> List<Text> {
   List.filled_by(
     tab.count(css(class)),
-    index => tab.attribute(css(":nth-child({index + 1} of {class})"), "d") else "",
+    index => tab.attribute(css(":nth-child({index + 1} of {class})"), name) else "",
   )
+}
+
+pub fn paths(tab: BrowserTab, class: Str) -> List<Text> { attribute_of_each(tab, class, "d") }
+
+// Whether a mark such as ".ring" is drawn in this cell.
+pub fn is_at(tab: BrowserTab, mark: Str, name: Str) -> Bool {
+  tab.attribute(css(mark), "transform") == placed_in(size_shown(tab), at(name))
 }
 
 // The rest say where things should be on the lid of any box, without asking the page's own Plan.

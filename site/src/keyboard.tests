@@ -1,5 +1,7 @@
 import test_tabs { css, open_tab }
-import ./helpers { open_parcel, pencil_marks, placed_in, press_each, score, shortest_route }
+import ./helpers {
+  open_first, open_parcel, pencil_marks, placed_in, press_each, score, shortest_route,
+}
 import ./rules/grid { Cell, Direction }
 import ./rules/order { BoxSize, Order }
 
@@ -50,7 +52,7 @@ test "the ring stops at the far corner of the largest box, whose sides can't be 
 }
 
 test "Escape rubs out the ring, and the keys then pencil beside the battery again" {
-  tab = open_parcel(Order { size: :large, number: 1 })
+  tab = open_first()
   press_each(tab, "j escape shift+up")
   expect tab.count(css(".ring")) == 0
   expect pencil_marks(tab) == "Pencil marks: above D2" and score(tab)[0] == "0"
@@ -58,7 +60,7 @@ test "Escape rubs out the ring, and the keys then pencil beside the battery agai
 
 test "the keys alone can make every mark and rub it out again, without a tilt" {
   set_time_limit(120s)
-  tab = open_parcel(Order { size: :large, number: 1 })
+  tab = open_first()
   tab.press_in(each("Nothing", "Battery"), "enter")
   grid = BoxSize.large.grid()
   cell = Cell { column: each(0..grid.columns), row: each(0..grid.rows) }

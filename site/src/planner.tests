@@ -1,16 +1,13 @@
 // The numbered cases are those of the ticket "Plan a route on my own map".
 import test_tabs { BrowserTab, css, wait }
 import ./helpers {
-  boast, cut_open, dials, in_all, is_planning, logged_totals, open_parcel, pencil, pencil_marks,
-  pencil_three_walls, placed_in, plan, plan_note, press_each, ring, said, score, shortest_route,
-  stops, tilt,
+  boast, cut_open, dials, in_all, is_at, is_planning, logged_totals, open_first, open_parcel,
+  pencil, pencil_marks, pencil_three_walls, plan, plan_note, press_each, ring, said, score,
+  shortest_route, stops, tilt,
 }
 import ./rules/order { Order }
-import ./rules/samples { at }
 
 with test_tabs
-
-fn open_first() -> BrowserTab { open_parcel(Order { size: :large, number: 1 }) }
 
 test "case 1: a plan follows the pencil, and changes nothing" {
   tab = open_first()
@@ -101,10 +98,6 @@ test "a plan from a ring that's off the next parcel's lid is just dropped" {
   tab.click("Large")
   press_each(tab, "p left")
   expect stops(tab) == "A2"
-}
-
-fn is_at(tab: BrowserTab, mark: Str, name: Str) -> Bool {
-  tab.attribute(css(mark), "transform") == placed_in(:large, at(name))
 }
 
 test "case 2: a run ends at the first surprise" {

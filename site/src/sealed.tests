@@ -4,7 +4,8 @@ import json
 import random
 import test_tabs { BrowserTab, css }
 import ./helpers {
-  in_all, open_parcel, path_across, path_along, paths, placed_in, press_each, said, score,
+  in_all, open_first, open_parcel, path_across, path_along, paths, placed_in, press_each, said,
+  score,
 }
 import ./rules/assistance { Assistance }
 import ./rules/commentary
@@ -142,7 +143,7 @@ test "with nothing marked, a plan and its run look the same wherever the battery
 
   // The ring is put on E2, which is right for just the first of these.
   pages = ["right", "left"].map(first => {
-    tab = open_parcel(Order { size: :large, number: 1 }, browser: first)
+    tab = open_first(browser: first)
     tab.click("Nothing")
     press_each(tab, "{first} l l l l k p up left down")
     planned = read_back(tab, changing_parts(:scales_only))
@@ -159,7 +160,7 @@ test "with nothing marked, a map looks the same whichever of its walls the batte
 
   // There's a wall on each side of D2, where the battery starts.
   pages = ["left", "down", "right"].map(direction => {
-    tab = open_parcel(Order { size: :large, number: 1 }, browser: direction)
+    tab = open_first(browser: direction)
     press_each(tab, "shift+left shift+down shift+right shift+up")
     tab.click("Nothing")
     tab.press(direction)

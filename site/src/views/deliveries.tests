@@ -1,5 +1,5 @@
 import test_tabs { css, open_tab, wait }
-import ../helpers { score, shortest_route, tilt }
+import ../helpers { cut_open, score, shortest_route, tilt }
 
 with test_tabs
 
@@ -13,8 +13,7 @@ test "the log lists each parcel that was begun, and leads back to it" {
   tab = open_tab("/?parcel=huge-2")
   tilt(tab, "up")
   tab.click("Enormous")
-  tab.click("Cut it open")
-  tab.click("Cut the tape")
+  cut_open(tab)
   tab.click("Large")
   tilt(tab, "up {shortest_route}")
   tab.click("Next parcel")

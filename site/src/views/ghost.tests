@@ -2,7 +2,8 @@ import json
 import random
 import test_tabs { BoundingBox, BrowserTab, css, wait }
 import ../helpers {
-  click_lid, middle_of, open_parcel, paths, pencil_marks, placed_in, plan, press_each, stops,
+  click_lid, is_at, middle_of, open_first, open_parcel, paths, pencil_marks, placed_in, plan,
+  press_each, stops,
 }
 import ../rules/grid { Direction, Edge, Grid }
 import ../rules/order { BoxSize, Order }
@@ -12,7 +13,7 @@ import ../rules/samples { at }
 with test_tabs
 
 test "the lid draws each leg, numbers each stop, and has the ghost at the last" {
-  tab = open_parcel(Order { size: :large, number: 1 })
+  tab = open_first()
   plan(tab, "left left down left right left right left right")
   expect tab.texts(css(".ghost-stop")) == ["1,2", "3", "4,6…", "5,7…"]
   expect ["1,2", "3", "5,7…"].map(
@@ -22,8 +23,8 @@ test "the lid draws each leg, numbers each stop, and has the ghost at the last" 
     == "M-300 M-200 M-400 M-400 M-400 M-400 M-400"
   expect tab.attribute(css(".ghost-leg:nth-child(2)"), "transform")
     == "{placed_in(:large, at("A4"))} rotate(90)"
-  expect tab.attribute(css(".ghost-battery"), "transform") == placed_in(:large, at("E4"))
-  expect tab.attribute(css(".marker > g"), "transform") == placed_in(:large, at("D2"))
+  expect is_at(tab, ".ghost-battery", "E4")
+  expect is_at(tab, ".marker > g", "D2")
 
   tab.click(each("Nothing", "Plan a route"))
   expect tab.count(css(".ghost-battery, .ghost-leg, .ghost-stop")) == 0

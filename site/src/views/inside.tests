@@ -1,7 +1,7 @@
 import test_tabs { css, open_tab, wait }
 import ../helpers {
-  click_lid, cut_open, open_parcel, path_along, paths, pencil_marks, placed_in, plan, said, score,
-  shortest_route, tilt,
+  click_lid, cut_open, open_first, open_parcel, path_along, paths, pencil_marks, placed_in, plan,
+  press_each, said, score, shortest_route, tilt,
 }
 import ../rules/grid { Cell, Direction }
 import ../rules/order { BoxSize, Order }
@@ -103,11 +103,11 @@ test "a link brings the pinned layout to the page" {
 }
 
 test "an open box takes no marks from the keys, and shows no ring" {
-  tab = open_parcel(Order { size: :large, number: 1 })
-  for key in ["shift+up", "j"] { tab.press(key) }
+  tab = open_first()
+  press_each(tab, "shift+up j")
   expect tab.is_visible(css(".ring"))
   cut_open(tab)
-  for key in ["shift+left", "l", "shift+up"] { tab.press(key) }
+  press_each(tab, "shift+left l shift+up")
   expect pencil_marks(tab) == "Pencil marks: above D2" and not tab.is_visible(css(".ring"))
 }
 

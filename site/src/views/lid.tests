@@ -1,7 +1,6 @@
 import test_tabs { BrowserTab, css, wait }
-import ../helpers { cut_open, open_parcel, placed_in, press_each, shortest_route, tilt }
+import ../helpers { cut_open, is_at, open_first, open_parcel, press_each, shortest_route, tilt }
 import ../rules/order { BoxSize, Order }
-import ../rules/samples { at }
 
 with test_tabs
 
@@ -28,10 +27,10 @@ test "on a phone, the words in Absurd's cells are as tall as the letters on its 
 }
 
 test "an open box marks the start, wherever the battery is and whatever else is marked" {
-  tab = open_parcel(Order { size: :large, number: 1 })
+  tab = open_first()
   tab.click(each("Nothing", "Battery"))
   if each(true, false) { cut_open(tab) } else { tilt(tab, shortest_route) }
-  expect tab.attribute(css(".start"), "transform") == placed_in(:large, at("D2"))
+  expect is_at(tab, ".start", "D2")
   expect tab.texts(css(".start text")) == ["START"]
 }
 

@@ -1,6 +1,8 @@
 import random
 import test_tabs { BrowserTab, css, open_blank_tab, open_tab, wait }
-import ../helpers { cell_width, click_lid, middle_of, open_parcel, pencil_marks, placed_in, tilt }
+import ../helpers {
+  cell_width, click_lid, middle_of, open_first, open_parcel, pencil_marks, placed_in, tilt,
+}
 import ../rules/grid { Cell, Direction }
 import ../rules/order { BoxSize, Order }
 import ../rules/samples { at }
@@ -129,7 +131,7 @@ test "whichever way the box leans, the pencil picks the line that's seen under i
 }
 
 test "a stroke goes on while the page scrolls under it, and can end off the lid" {
-  tab = open_parcel(Order { size: :large, number: 1 })
+  tab = open_first()
   tab.resize(800, 600)
   wait(1s)
   tab.point_at(css("#pencil"), 288.0, 168.0)
