@@ -3,21 +3,13 @@
 import json
 import test_tabs { BrowserTab, css, wait }
 import ./helpers {
-  attribute_of_each, click_lid, cut_open, in_all, is_at, is_planning, open_first, paths, pencil,
+  attribute_of_each, click_on, cut_open, in_all, is_at, is_planning, open_first, paths, pencil,
   pencil_marks, plan, plan_note, score, stops, tilt,
 }
 import ./rules/progress { Progress }
 import ./rules/samples { at }
 
 with test_tabs
-
-// Pencils or rubs out walls with names such as "C2–C3".
-fn pencil_walls(tab: BrowserTab, names: Str) {
-  for name in names.words() {
-    (first, some(second)) = name.cut_text("–") else panic("a wall has two cells")
-    pencil(tab, first, if first[0] == second[0] { "down" } else { "right" })
-  }
-}
 
 // Where the crosses are in the picture of the lid.
 fn crosses(tab: BrowserTab) -> List<Text> { attribute_of_each(tab, ".cross", "transform") }
@@ -38,7 +30,7 @@ fn saved_game(tab: BrowserTab) -> Progress {
 
 test "case 1: a wall is crossed out once the battery goes through it, and stays so" {
   tab = open_first()
-  pencil_walls(tab, "B2–C2 C2–C3 A1–A2")
+  pencil(tab, "B2–C2 C2–C3 A1–A2")
   tilt(tab, "left")
   expect has_none_crossed_out(tab)
   tilt(tab, "down")
@@ -54,20 +46,20 @@ test "case 2: a wall across an earlier track is crossed out at once, and a tap r
   tab = open_first()
   tilt(tab, "left down")
   tab.click("Start over")
-  click_lid(tab, 348.0, 288.0)
+  click_on(tab, "C2–C3")
   expect crosses(tab) == [on_c2_c3]
-  click_lid(tab, 408.0, 228.0)
+  click_on(tab, "C2–D2")
   expect crosses(tab) == [on_c2_d2, on_c2_c3]
   expect sentence(tab) == "The battery went through C2–D2 and C2–C3."
-  click_lid(tab, 348.0, 288.0)
-  click_lid(tab, 408.0, 228.0)
+  click_on(tab, "C2–C3")
+  click_on(tab, "C2–D2")
   expect has_none_crossed_out(tab) and pencil_marks(tab) == "No pencil marks"
 }
 
 test "case 3: the button rubs out every crossed-out wall, named or not, and nothing else" {
   tab = open_first()
   tab.click("Walls too")
-  pencil_walls(tab, "A3–A4 B3–C3 A3–B3 C2–C3 C2–D2 C3–C4 A1–A2")
+  pencil(tab, "A3–A4 B3–C3 A3–B3 C2–C3 C2–D2 C3–C4 A1–A2")
   tilt(tab, "left down left down")
   expect sentence(tab) == "The battery went through C2–D2, C2–C3, A3–B3 and 2 more."
   expect crosses(tab).size == 5
@@ -83,7 +75,7 @@ test "case 3: the button rubs out every crossed-out wall, named or not, and noth
 
 test "case 4: a crossed-out wall stops the ghost until it's rubbed out" {
   tab = open_first()
-  pencil_walls(tab, "B2–C2 C2–C3")
+  pencil(tab, "B2–C2 C2–C3")
   plan(tab, "left down right")
   tab.click("Tilt for real")
   wait(3s)
@@ -100,7 +92,7 @@ test "case 5: rubbing them out ends a run" {
   tab = open_first()
   tilt(tab, "left")
   tab.click("Start over")
-  pencil_walls(tab, "C2–D2")
+  pencil(tab, "C2–D2")
   plan(tab, "right up down up")
   tab.click("Tilt for real")
   wait(510ms)
@@ -113,7 +105,7 @@ test "case 5: rubbing them out ends a run" {
 
 test "case 6: a win above par keeps the crosses, and an open box checks the marks its own way" {
   tab = open_first()
-  pencil_walls(tab, "C2–C3 A1–A2")
+  pencil(tab, "C2–C3 A1–A2")
   tilt(tab, "left up down left down right")
   expect score(tab) == ["6", "5", "6"]
   expect crosses(tab) == [on_c2_c3] and sentence(tab) == "The battery went through C2–C3."
@@ -126,7 +118,7 @@ test "case 6: a win above par keeps the crosses, and an open box checks the mark
 test "with nothing marked, no wall is crossed out until the battery is marked again" {
   tab = open_first()
   tab.click("Nothing")
-  pencil_walls(tab, "C2–C3")
+  pencil(tab, "C2–C3")
   tilt(tab, "left down")
   expect has_none_crossed_out(tab)
   tab.click(each("Battery", "Walls too"))
@@ -149,9 +141,9 @@ test "a real wall isn't crossed out, even if a damaged save has a track through 
 
 test "the button follows another tab's play, and undoes none of it" {
   (tab, other) = (open_first(), open_first())
-  pencil_walls(tab, "C2–D2 C2–C3 B3–C3")
+  pencil(tab, "C2–D2 C2–C3 B3–C3")
   tilt(tab, "left")
-  pencil_walls(other, "C2–D2 A1–A2")
+  pencil(other, "C2–D2 A1–A2")
   tilt(other, "down")
   expect crosses(tab) == [on_c2_c3]
   tab.click("Rub them out")
@@ -162,7 +154,7 @@ test "the button follows another tab's play, and undoes none of it" {
 test "rubbing them out leaves an unreadable save alone, and the keys go on working" {
   tab = open_first()
   tab.store_file("parcels/large-1", "damaged")
-  pencil_walls(tab, "C2–D2")
+  pencil(tab, "C2–D2")
   tilt(tab, "left")
   tab.press_in("Rub them out", "enter")
   tab.press("down")
@@ -179,7 +171,7 @@ test "How to play explains the crosses" {
 test "on a phone, the button is beside the sentence, and no name is split between lines" {
   set_time_limit(120s)
   tab = open_first()
-  pencil_walls(tab, "A3–A4 B3–C3 A3–B3 C2–C3 C2–D2")
+  pencil(tab, "A3–A4 B3–C3 A3–B3 C2–C3 C2–D2")
   tilt(tab, "left down left down")
   for width in 320..=420 by 10 {
     tab.resize(width, 800)

@@ -1,7 +1,7 @@
 import json
 import test_tabs { BrowserTab, css, open_blank_tab, open_tab, wait }
 import ./helpers {
-  boast, click_lid, cut_open, in_all, logged_totals, open_first, open_parcel, pencil, pencil_marks,
+  boast, click_on, cut_open, in_all, logged_totals, open_first, open_parcel, pencil, pencil_marks,
   score, shortest_route, tilt, title,
 }
 import ./rules/grid { Cell, Direction, Edge, Orientation }
@@ -12,8 +12,8 @@ with test_tabs
 test "each parcel keeps its own game and marks" {
   tab = open_tab("/")
   tilt(tab, "left")
-  click_lid(tab, 288.0, 230.0)
-  click_lid(tab, 108.0, 108.0)
+  click_on(tab, "B2–C2")
+  click_on(tab, "A1")
   tab.click("Absurd")
   expect title(tab) == "Absurd No. 1" and tab.address() == "/?parcel=absurd-1"
   expect tab.texts(css(".coordinate")).join("") == "ABCDEFGHIJKL12345678"

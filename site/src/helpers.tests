@@ -13,7 +13,7 @@
 //
 // In the picture of its lid, the grid starts at 48, 48 and each cell is 120 wide.
 import test_tabs { BrowserTab, css, open_blank_tab, wait }
-import ./rules/grid { Cell, Edge }
+import ./rules/grid { Cell, Direction, Edge }
 import ./rules/order { BoxSize, Order }
 import ./rules/samples { at }
 
@@ -70,6 +70,32 @@ pub fn boast(tab: BrowserTab) -> Text {
   copied.lines()[1]
 }
 
+// Reads a wall's name, such as "C2–C3", as its first cell and the side of that cell that it's on.
+fn read_wall(name: Str) -> (Cell, Direction) {
+  (first, some(second)) = name.cut_text("–") else panic("a wall has two cells")
+  side = Direction.all.first_where(side => at(first).neighbor(side) == at(second))
+  (at(first), side else panic("a wall's cells are neighbors"))
+}
+
+// The middle of a cell such as "C2", or of a wall such as "C2–C3", in the picture of the lid.
+pub fn spot(tab: BrowserTab, name: Str) -> (F64, F64) {
+  (first, second) = name.cut_text("–")
+  (x, y) = middle_of(size_shown(tab), at(first))
+  (other_x, other_y) = middle_of(size_shown(tab), at(second else first))
+  (F64(x + other_x) / 2.0, F64(y + other_y) / 2.0)
+}
+
+// Moves the pointer to the middle of a cell or a wall.
+pub fn point_to(tab: BrowserTab, name: Str) {
+  (x, y) = spot(tab, name)
+  tab.point_at(css("#pencil"), x, y)
+}
+
+pub fn click_on(tab: BrowserTab, name: Str) {
+  (x, y) = spot(tab, name)
+  click_lid(tab, x, y)
+}
+
 // Waits for the carton to settle, and clicks a point in the picture of its lid.
 pub fn click_lid(tab: BrowserTab, x: F64, y: F64) {
   wait(1s)
@@ -94,6 +120,36 @@ pub fn paths(tab: BrowserTab, class: Str) -> List<Text> { attribute_of_each(tab,
 pub fn is_at(tab: BrowserTab, mark: Str, name: Str) -> Bool {
   tab.attribute(css(mark), "transform") == placed_in(size_shown(tab), at(name))
 }
+
+pub fn press_each(tab: BrowserTab, keys: Str) {
+  for key in keys.words() { tab.press(key) }
+}
+
+// Rings a cell by the keys, which first take the ring to A1 from wherever it is.
+pub fn ring(tab: BrowserTab, name: Str) {
+  size = size_shown(tab)
+  press_each(tab, "i ".repeat(size.rows - 1) + "j ".repeat(size.columns - 1))
+  press_each(tab, "l ".repeat(at(name).column) + "k ".repeat(at(name).row))
+}
+
+// Pencils or rubs out walls such as "B2–C2 C2–C3" by the keys, and leaves no ring.
+pub fn pencil(tab: BrowserTab, names: Str) {
+  for name in names.words() {
+    (cell, side) = read_wall(name)
+    ring(tab, cell.name())
+    press_each(tab, "shift+{side.name} escape")
+  }
+}
+
+pub fn is_planning(tab: BrowserTab) -> Bool { tab.count(css(".planning [aria-pressed=true]")) == 1 }
+
+pub fn plan(tab: BrowserTab, directions: Str) {
+  if not is_planning(tab) { tab.click("Plan a route") }
+  for direction in directions.words() { tab.click("Plan a tilt {direction}") }
+}
+
+pub fn stops(tab: BrowserTab) -> Text { tab.texts(css(".steps b")).join(" ") }
+pub fn plan_note(tab: BrowserTab) -> Text { tab.texts(css(".plan-note")).join("") }
 
 // The rest say where things should be on the lid of any box, without asking the page's own Plan.
 pub table cell_width(size: BoxSize) -> Int {
@@ -130,35 +186,3 @@ pub fn path_across(size: BoxSize, edge: Edge) -> Text {
     :vertical => "M{x - cell_width(size)} {y}L{x} {y}"
   }
 }
-
-pub fn press_each(tab: BrowserTab, keys: Str) {
-  for key in keys.words() { tab.press(key) }
-}
-
-// Rings a cell of a Large box, by the keys.
-pub fn ring(tab: BrowserTab, name: Str) {
-  press_each(tab, "i i i j j j j " + "l ".repeat(at(name).column) + "k ".repeat(at(name).row))
-}
-
-// Pencils the wall on one side of a cell of a Large box, and leaves no ring.
-pub fn pencil(tab: BrowserTab, name: Str, side: Str) {
-  ring(tab, name)
-  press_each(tab, "shift+{side} escape")
-}
-
-// These are the partitions that the shortest route meets.
-pub fn pencil_three_walls(tab: BrowserTab) {
-  pencil(tab, "B2", "right")
-  pencil(tab, "C3", "down")
-  pencil(tab, "C4", "right")
-}
-
-pub fn is_planning(tab: BrowserTab) -> Bool { tab.count(css(".planning [aria-pressed=true]")) == 1 }
-
-pub fn plan(tab: BrowserTab, directions: Str) {
-  if not is_planning(tab) { tab.click("Plan a route") }
-  for direction in directions.words() { tab.click("Plan a tilt {direction}") }
-}
-
-pub fn stops(tab: BrowserTab) -> Text { tab.texts(css(".steps b")).join(" ") }
-pub fn plan_note(tab: BrowserTab) -> Text { tab.texts(css(".plan-note")).join("") }

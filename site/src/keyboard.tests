@@ -1,6 +1,6 @@
 import test_tabs { css, open_tab }
 import ./helpers {
-  open_first, open_parcel, pencil_marks, placed_in, press_each, score, shortest_route,
+  is_at, open_first, open_parcel, pencil_marks, press_each, ring, score, shortest_route,
 }
 import ./rules/grid { Cell, Direction }
 import ./rules/order { BoxSize, Order }
@@ -64,8 +64,8 @@ test "the keys alone can make every mark and rub it out again, without a tilt" {
   tab.press_in(each("Nothing", "Battery"), "enter")
   grid = BoxSize.large.grid()
   cell = Cell { column: each(0..grid.columns), row: each(0..grid.rows) }
-  press_each(tab, "i j j j " + "l ".repeat(cell.column) + "k ".repeat(cell.row))
-  expect tab.attribute(css(".ring"), "transform") == placed_in(:large, cell)
+  ring(tab, cell.name())
+  expect is_at(tab, ".ring", cell.name())
   for side in Direction.all.filter(side => grid.has(cell.neighbor(side))) {
     tab.press("shift+{side.name}")
     expect pencil_marks(tab) == "Pencil marks: {cell.edge(side).name()}"

@@ -2,12 +2,14 @@
 import test_tabs { BrowserTab, css, wait }
 import ./helpers {
   boast, cut_open, dials, in_all, is_at, is_planning, logged_totals, open_first, open_parcel,
-  pencil, pencil_marks, pencil_three_walls, plan, plan_note, press_each, ring, said, score,
-  shortest_route, stops, tilt,
+  pencil, pencil_marks, plan, plan_note, press_each, ring, said, score, shortest_route, stops, tilt,
 }
 import ./rules/order { Order }
 
 with test_tabs
+
+// The partitions that the shortest route meets.
+const walls_on_the_route = "B2–C2 C3–C4 C4–D4"
 
 test "case 1: a plan follows the pencil, and changes nothing" {
   tab = open_first()
@@ -17,7 +19,7 @@ test "case 1: a plan follows the pencil, and changes nothing" {
   expect score(tab)[0] == "0" and in_all(tab) == "0" and dials(tab) == "4 g, 11 g, 3 g, 6 g"
   expect tab.stored_file("parcels/large-1") is none and tab.stored(:local, "last-played") is none
 
-  pencil(tab, "C4", "right")
+  pencil(tab, "C4–D4")
   tab.press("up")
   expect stops(tab) == "A2 A4 C4" and tab.count(css(".steps li")) == 3
   expect plan_note(tab) == "On your map, that's out in 3." and score(tab) == ["0", "5", "–"]
@@ -45,11 +47,11 @@ test "case 4: a plan uses only the marks that are chosen" {
 test "steps after the hand hole are grayed, and come back when the map changes" {
   tab = open_first()
   plan(tab, "left down right up left")
-  pencil(tab, "C4", "right")
+  pencil(tab, "C4–D4")
   expect stops(tab) == "A2 A4 C4" and tab.texts(css(".ignored")) == ["4 ↑", "5 ←"]
   expect plan_note(tab) == "On your map, that's out in 3."
   tab.press("backspace")
-  pencil(tab, "C4", "right")
+  pencil(tab, "C4–D4")
   expect stops(tab) == "A2 A4 E4 E1" and tab.count(css(".ignored")) == 0
   ring(tab, "C4")
   expect tab.count(css(".ignored")) == 4 and plan_note(tab).starts_with("The ring is on the hand")
@@ -94,7 +96,8 @@ test "the end of planning drops the plan" {
 
 test "a plan from a ring that's off the next parcel's lid is just dropped" {
   tab = open_parcel(Order { size: :absurd, number: 1 })
-  press_each(tab, "l p left down")
+  ring(tab, "J2")
+  press_each(tab, "p left down")
   tab.click("Large")
   press_each(tab, "p left")
   expect stops(tab) == "A2"
@@ -102,8 +105,7 @@ test "a plan from a ring that's off the next parcel's lid is just dropped" {
 
 test "case 2: a run ends at the first surprise" {
   tab = open_first()
-  pencil(tab, "B2", "right")
-  pencil(tab, "C2", "down")
+  pencil(tab, "B2–C2 C2–C3")
   plan(tab, "left down right")
   expect stops(tab) == "C2 C2 E2"
   tab.click("Tilt for real")
@@ -118,7 +120,7 @@ test "case 2: a run ends at the first surprise" {
 
 test "case 3: a run can make par, and the total has both tries" {
   tab = open_first()
-  pencil_three_walls(tab)
+  pencil(tab, walls_on_the_route)
   tilt(tab, "left up down left down right")
   expect score(tab) == ["6", "5", "6"]
   tab.click("Start over")
@@ -159,7 +161,7 @@ test "case 5: with nothing marked, each press makes one tilt, and nothing is com
 
 test "case 6: a plan runs only from where the marked battery is" {
   tab = open_first()
-  pencil_three_walls(tab)
+  pencil(tab, walls_on_the_route)
   tilt(tab, "right")
   ring(tab, "D2")
   plan(tab, shortest_route)
@@ -176,7 +178,7 @@ test "case 6: a plan runs only from where the marked battery is" {
 
 // Runs the shortest route until just after its second tilt.
 fn run_two_tilts(tab: BrowserTab) {
-  pencil_three_walls(tab)
+  pencil(tab, walls_on_the_route)
   plan(tab, shortest_route)
   tab.press("g")
   wait(490ms)

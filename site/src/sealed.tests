@@ -4,8 +4,8 @@ import json
 import random
 import test_tabs { BrowserTab, css }
 import ./helpers {
-  in_all, open_first, open_parcel, path_across, path_along, paths, placed_in, press_each, said,
-  score,
+  in_all, open_first, open_parcel, path_across, path_along, paths, placed_in, press_each, ring,
+  said, score,
 }
 import ./rules/assistance { Assistance }
 import ./rules/commentary
@@ -141,11 +141,13 @@ test "with nothing marked, a box looks the same wherever its battery is" {
 test "with nothing marked, a plan and its run look the same wherever the battery is" {
   set_time_limit(120s)
 
-  // The ring is put on E2, which is right for just the first of these.
+  // The ring is right for just the first of these.
   pages = ["right", "left"].map(first => {
     tab = open_first(browser: first)
     tab.click("Nothing")
-    press_each(tab, "{first} l l l l k p up left down")
+    tab.press(first)
+    ring(tab, "E2")
+    press_each(tab, "p up left down")
     planned = read_back(tab, changing_parts(:scales_only))
     tab.press("g")
     expect in_all(tab) == "2" and tab.count(css(".ghost-stop")) == 2

@@ -2,8 +2,8 @@ import json
 import random
 import test_tabs { BoundingBox, BrowserTab, css, wait }
 import ../helpers {
-  click_lid, is_at, middle_of, open_first, open_parcel, paths, pencil_marks, placed_in, plan,
-  press_each, stops,
+  click_lid, click_on, is_at, middle_of, open_first, open_parcel, paths, pencil_marks, placed_in,
+  plan, press_each, ring, spot, stops,
 }
 import ../rules/grid { Direction, Edge, Grid }
 import ../rules/order { BoxSize, Order }
@@ -34,13 +34,16 @@ test "the lid draws each leg, numbers each stop, and has the ghost at the last" 
 test "on a phone, a badge lies over a pencil wall, which can still be tapped through it" {
   tab = open_parcel(Order { size: :absurd, number: 3 })
   tab.resize(390, 800)
-  click_lid(tab, 228.0, 78.0)
+  click_on(tab, "C1–D1")
   plan(tab, "up left right left")
   expect stops(tab) == "G1 D1 L1 D1"
   badge = tab.bounding_box(css("#pencil ~ .ghost-stops > .ghost-stop", text: "2,4"))
   expect badge.overlaps(tab.bounding_box(css(".penciled")))
   expect tab.bounding_box(css(".ghost-stops")) == tab.bounding_box(css("#pencil"))
-  click_lid(tab, 228.0, 61.0)
+
+  // The badge is over the top half of the wall.
+  (x, y) = spot(tab, "C1–D1")
+  click_lid(tab, x, y - 17.0)
   expect pencil_marks(tab) == "No pencil marks"
 }
 
@@ -70,7 +73,7 @@ fn labels_at(tab: BrowserTab, name: Str) -> List<Text> {
 fn plan_beside_a_wall(steps: Str) -> BrowserTab {
   tab = open_parcel(Order { size: :absurd, number: 3 })
   tab.resize(390, 800)
-  click_lid(tab, 708.0, 498.0)
+  click_on(tab, "K8–L8")
   press_each(tab, "p {steps}")
   tab
 }
@@ -119,7 +122,8 @@ test "however crowded a plan is, each badge stands apart and holds its own numbe
   tab = open_parcel(ordered)
   tab.store_file("parcels/{ordered.code()}", json.encode(notes).bytes)
   tab.resize(390, 800)
-  press_each(tab, "{"i j ".repeat(12)} k p {steps.map(step => step.name).join(" ")}")
+  ring(tab, "A2")
+  press_each(tab, "p {steps.map(step => step.name).join(" ")}")
   wait(1s)
   expect_badges_apart(tab)
   texts = tab.bounding_boxes(css(".ghost-stop text"))

@@ -1,6 +1,6 @@
 import test_tabs { css, open_tab, wait }
 import ../helpers {
-  click_lid, cut_open, open_first, open_parcel, path_along, paths, pencil_marks, placed_in, plan,
+  click_on, cut_open, open_first, open_parcel, path_along, paths, pencil_marks, placed_in, plan,
   press_each, said, score, shortest_route, tilt,
 }
 import ../rules/grid { Cell, Direction }
@@ -33,9 +33,9 @@ test "nothing of the inside is drawn until the tape is cut" {
 
 test "opening the box marks the map, and puts the pencil away" {
   tab = open_tab("/")
-  for x in [168.0, 288.0, 408.0] { click_lid(tab, x, 230.0) }
+  for wall in ["A2–B2", "B2–C2", "C2–D2"] { click_on(tab, wall) }
   cut_open(tab)
-  click_lid(tab, 288.0, 100.0)
+  click_on(tab, "B1–C1")
   expect tab.is_visible("You penciled 1 of the 7 partitions, and imagined 2 more.")
   expect tab.count(css(".penciled.wrong")) == 2
 }

@@ -1,5 +1,7 @@
 import test_tabs { BrowserTab, css, wait }
-import ../helpers { cut_open, is_at, open_first, open_parcel, press_each, shortest_route, tilt }
+import ../helpers {
+  cut_open, is_at, open_first, open_parcel, pencil, press_each, shortest_route, tilt,
+}
 import ../rules/order { BoxSize, Order }
 
 with test_tabs
@@ -50,7 +52,7 @@ test "the hand hole's words make way for a wall only while the lid shows it" {
   expect moved[0] == usual[0] and moved[1] != usual[1]
   tab.click(each("Nothing", "Battery"))
   expect word_places(tab) == usual
-  press_each(tab, "i i " + "l ".repeat(11) + "j shift+down")
+  pencil(tab, "K1–K2")
   expect word_places(tab) == moved
 }
 

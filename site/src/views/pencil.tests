@@ -1,7 +1,8 @@
 import random
 import test_tabs { BrowserTab, css, open_blank_tab, open_tab, wait }
 import ../helpers {
-  cell_width, click_lid, middle_of, open_first, open_parcel, pencil_marks, placed_in, tilt,
+  cell_width, click_lid, click_on, is_at, middle_of, open_first, open_parcel, pencil_marks,
+  placed_in, point_to, spot, tilt,
 }
 import ../rules/grid { Cell, Direction }
 import ../rules/order { BoxSize, Order }
@@ -11,19 +12,23 @@ with test_tabs
 
 test "a click pencils in a wall, and another rubs it out" {
   tab = open_tab("/")
-  click_lid(tab, 292.0, 230.0)
+  (x, y) = spot(tab, "B2–C2")
+  click_lid(tab, x + 4.0, y + 2.0)
   expect pencil_marks(tab) == "Pencil marks: left of C2"
   expect tab.attribute(css(".penciled"), "d") == "M288 168Q292 232 288 288Q285 225 289 169"
-  click_lid(tab, 280.0, 220.0)
+  click_lid(tab, x - 8.0, y - 8.0)
   expect tab.count(css(".penciled")) == 0
 }
 
 test "a stroke fills the gaps in a line, and the marks outlast starting over and a reload" {
   tab = open_tab("/")
-  click_lid(tab, 288.0, 230.0)
-  tab.point_at(css("#pencil"), 288.0, 50.0)
+  click_on(tab, "B2–C2")
+
+  // It's a crooked stroke, from the top of B1–C1 to the bottom of B2–C2.
+  (x, y) = spot(tab, "B2–C2")
+  tab.point_at(css("#pencil"), x, y - 178.0)
   tab.pointer_down()
-  tab.point_at(css("#pencil"), 300.0, 290.0)
+  tab.point_at(css("#pencil"), x + 12.0, y + 62.0)
   expect tab.count(css(".pending")) == 2
   tab.pointer_up()
   tilt(tab, "left")
@@ -32,25 +37,31 @@ test "a stroke fills the gaps in a line, and the marks outlast starting over and
   expect pencil_marks(tab) == "Pencil marks: left of C2, left of C1"
 }
 
+fn touch(tab: BrowserTab, name: Str, finger: Int = 1) {
+  (x, y) = spot(tab, name)
+  tab.finger_down(css("#pencil"), x, y, finger: finger)
+}
+
 test "a stroke that's interrupted leaves no mark, and the next one works" {
   tab = open_blank_tab()
   tab.add_touch_screen()
   tab.visit("/")
-  tab.finger_down(css("#pencil"), 170.0, 288.0)
-  tab.finger_move(css("#pencil"), 400.0, 288.0)
+  touch(tab, "B2–B3")
+  (x, y) = spot(tab, "C2–C3")
+  tab.finger_move(css("#pencil"), x, y)
   expect tab.count(css(".pending")) == 2
   tab.cancel_touch()
   expect tab.count(css(".pending, .penciled")) == 0
-  tab.finger_down(css("#pencil"), 228.0, 288.0)
+  touch(tab, "B2–B3")
   tab.finger_up()
   expect pencil_marks(tab) == "Pencil marks: above B3"
 }
 
 test "a click in the middle of a cell rings it" {
   tab = open_tab("/")
-  click_lid(tab, 108.0, 348.0)
+  click_on(tab, "A3")
   expect tab.attribute(css(".ring"), "transform") == "translate(108 348) scale(1.2)"
-  click_lid(tab, 108.0, 348.0)
+  click_on(tab, "A3")
   expect tab.count(css(".ring, .penciled")) == 0
 }
 
@@ -58,8 +69,8 @@ test "a second finger doesn't take over a stroke" {
   tab = open_blank_tab()
   tab.add_touch_screen()
   tab.visit("/")
-  tab.finger_down(css("#pencil"), 228.0, 288.0)
-  tab.finger_down(css("#pencil"), 528.0, 468.0, finger: 2)
+  touch(tab, "B2–B3")
+  touch(tab, "D4–E4", finger: 2)
   tab.finger_up(finger: 2)
   tab.finger_up()
   expect pencil_marks(tab) == "Pencil marks: above B3"
@@ -75,16 +86,15 @@ test "the pencil reaches the far corner of each bigger box, on a desk or a phone
 
   cell = F64(cell_width(size))
   (right, bottom) = (48.0 + F64(size.columns) * cell, 528.0)
-  click_lid(tab, right - cell, bottom - 0.5 * cell)
-  click_lid(tab, right - 0.5 * cell, bottom - 0.5 * cell)
+  click_on(tab, "{before_it}–{corner}")
+  click_on(tab, corner)
   tab.point_at(css("#pencil"), right - 2.0 * cell, bottom - cell)
   tab.pointer_down()
   tab.point_at(css("#pencil"), right + 20.0, bottom - 0.8 * cell)
   tab.pointer_up()
 
   expect pencil_marks(tab) == "Pencil marks: left of {corner}, above {before_it}, above {corner}"
-  expect tab.attribute(css(".ring"), "transform")
-    == placed_in(size, Cell { column: size.columns - 1, row: size.rows - 1 })
+  expect is_at(tab, ".ring", corner)
   first = tab.attribute(css(".penciled:first-child"), "d") else ""
   x = (right - cell).to_fixed(0)
   expect first.starts_with("M{x} {(bottom - cell).to_fixed(0)}Q") and first.contains(" {x} 528Q")
@@ -105,7 +115,7 @@ fn click_where_seen(tab: BrowserTab, target: Str) {
 
 test "a mark can be rubbed out while the box is still leaning" {
   tab = open_parcel(Order { size: :absurd, number: 1 })
-  click_lid(tab, 78.0, 108.0)
+  click_on(tab, "A1–A2")
   expect pencil_marks(tab) == "Pencil marks: above A2"
   tab.press("left")
   wait(300ms)
@@ -120,8 +130,8 @@ test "whichever way the box leans, the pencil picks the line that's seen under i
   tab = open_parcel(Order { size: :absurd, number: 1 })
   tab.resize(each(1280, 390), 800)
   direction = each("up", "right", "down", "left")
-  for (x, y) in [(78.0, 108.0), (708.0, 78.0), (108.0, 498.0), (738.0, 468.0)] {
-    click_lid(tab, x, y)
+  for wall in ["A1–A2", "K1–L1", "A8–B8", "L7–L8"] {
+    click_on(tab, wall)
     tab.press(direction)
     wait(300ms)
     click_where_seen(tab, css(".penciled"))
@@ -134,10 +144,13 @@ test "a stroke goes on while the page scrolls under it, and can end off the lid"
   tab = open_first()
   tab.resize(800, 600)
   wait(1s)
-  tab.point_at(css("#pencil"), 288.0, 168.0)
+
+  // It runs from the top of B2–C2 to well below the lid.
+  (x, y) = spot(tab, "B2–C2")
+  tab.point_at(css("#pencil"), x, y - 60.0)
   tab.pointer_down()
   tab.scroll_by(css("#pencil"), 0.0, 40.0)
-  tab.point_at(css("#pencil"), 288.0, 700.0)
+  tab.point_at(css("#pencil"), x, 700.0)
   tab.pointer_up()
   expect pencil_marks(tab) == "Pencil marks: left of C2, left of C3, left of C4"
 }
@@ -163,13 +176,14 @@ fn ring_place(tab: BrowserTab) -> Text? {
 
 // Case 3 of "Five faults".
 test "a click that slips a pixel as the box settles marks what was pressed" {
-  (x, y, marks, ring) = each(
-    (678.0, 468.0, "Pencil marks: above K8", none),
-    (378.0, 468.0, "Pencil marks: above F8", none),
-    (678.0, 438.0, "No pencil marks", some(placed_in(:absurd, at("K7")))),
+  (pressed, marks, ring) = each(
+    ("K7–K8", "Pencil marks: above K8", none),
+    ("F7–F8", "Pencil marks: above F8", none),
+    ("K7", "No pencil marks", some(placed_in(:absurd, at("K7")))),
   )
   tab = open_parcel(Order { size: :absurd, number: 3 })
   tab.resize(1280, 900)
+  (x, y) = spot(tab, pressed)
   (seen_x, seen_y) = seen_after(tab, "up", 350ms, x, y)
   tab.press("up")
   wait(350ms)
@@ -185,9 +199,9 @@ test "on a still lid, a drag pencils the lines from the one where it starts to w
   tab = open_parcel(Order { size: :absurd, number: 3 })
   tab.resize(1280, 900)
   wait(1s)
-  tab.point_at(css("#pencil"), 618.0, 468.0)
+  point_to(tab, "J7–J8")
   tab.pointer_down()
-  tab.point_at(css("#pencil"), 738.0, 468.0)
+  point_to(tab, "L7–L8")
   tab.pointer_up()
   expect pencil_marks(tab) == "Pencil marks: above J8, above K8, above L8"
 }
