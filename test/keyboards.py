@@ -87,7 +87,7 @@ def runs_a_plan(tab, **key):
     return tab.run(IN_ALL) > before
 
 
-def so_does_the_key_that_runs_a_plan(tab):
+def the_key_that_runs_a_plan_goes_by_its_place_only_outside_ascii(tab):
     for layout, characters in LAYOUTS.items():
         for character, place, on_us in zip(characters, PLACES, LAYOUTS["US"], strict=True):
             is_g = (character if character.isascii() else on_us) == "g"
@@ -101,5 +101,5 @@ def so_does_the_key_that_runs_a_plan(tab):
 run_checks(
     russian_goes_by_place_and_dvorak_by_letter,
     a_key_goes_by_its_place_only_outside_ascii_and_never_with_a_modifier,
-    so_does_the_key_that_runs_a_plan,
+    the_key_that_runs_a_plan_goes_by_its_place_only_outside_ascii,
 )

@@ -28,7 +28,7 @@ def has_wall(path):
     return f"""document.querySelector(":is({WALLS})[d='{path}']") !== null"""
 
 
-# Case 1 of "Five faults". The wall is K1–K2.
+# The wall is K1–K2.
 def a_wall_that_was_hit_shows_below_the_hole(tab):
     resize(tab, PHONE)
     tab.visit("absurd-20")
@@ -40,7 +40,7 @@ def a_wall_that_was_hit_shows_below_the_hole(tab):
     expect_plain(tab, WALLS, "absurd-20")
 
 
-# Case 2. The partitions are J7–J8, F7–F8 and E5–E6.
+# The partitions are J7–J8, F7–F8 and E5–E6.
 def an_open_box_shows_a_partition_beside_the_hole(tab):
     for code, path in [("absurd-11", "M588 468L648 468"), ("absurd-14", "M348 468L408 468"),
                        ("enormous-8", "M368 448L448 448")]:

@@ -60,7 +60,6 @@ def expect_the_saved_game(tab, in_all):
     assert tab.tilts() == 1
 
 
-# Case 4 of "Five faults".
 def a_read_that_is_never_answered_lets_me_play_unsaved(tab):
     in_all = save_a_game(tab)
     waiting = tab.open_another(HOLD_UP_READS)
@@ -71,7 +70,6 @@ def a_read_that_is_never_answered_lets_me_play_unsaved(tab):
     expect_the_saved_game(tab.open_another(), in_all)
 
 
-# Case 5.
 def a_late_answer_brings_the_saved_game_unless_i_have_played(tab):
     in_all = save_a_game(tab)
     prompt = tab.open_another(ANSWER_IN_TWO_SECONDS)

@@ -14,7 +14,6 @@ def expect_all_plain(tab, parts, where):
         expect_plain(tab, part, where)
 
 
-# Case 6 of "Five faults".
 def the_route_can_be_read_after_making_par(tab):
     tab.visit("absurd-3")
     tab.tilt("up left down left down right up right down right up left down")

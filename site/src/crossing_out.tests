@@ -1,5 +1,4 @@
-// The numbered cases are those of the ticket "Cross out the pencil walls that the battery has gone
-// through".
+// Pencil walls that the battery has gone through, as the lid and the slip show them.
 import json
 import test_tabs { BrowserTab, css, wait }
 import ./helpers {
@@ -28,7 +27,7 @@ fn saved_game(tab: BrowserTab) -> Progress {
   json.decode<Progress>(file.text())
 }
 
-test "case 1: a wall is crossed out once the battery goes through it, and stays so" {
+test "a wall is crossed out once the battery goes through it, and stays so" {
   tab = open_first()
   pencil(tab, "B2–C2 C2–C3 A1–A2")
   tilt(tab, "left")
@@ -42,7 +41,7 @@ test "case 1: a wall is crossed out once the battery goes through it, and stays 
   expect tab.count(css(".penciled")) == 3 and tab.count(css(".wrong")) == 0
 }
 
-test "case 2: a wall across an earlier track is crossed out at once, and a tap rubs it out" {
+test "a wall across an earlier track is crossed out at once, and a tap rubs it out" {
   tab = open_first()
   tilt(tab, "left down")
   tab.click("Start over")
@@ -56,7 +55,7 @@ test "case 2: a wall across an earlier track is crossed out at once, and a tap r
   expect has_none_crossed_out(tab) and pencil_marks(tab) == "No pencil marks"
 }
 
-test "case 3: the button rubs out every crossed-out wall, named or not, and nothing else" {
+test "the button rubs out every crossed-out wall, named or not, and nothing else" {
   tab = open_first()
   tab.click("Walls too")
   pencil(tab, "A3–A4 B3–C3 A3–B3 C2–C3 C2–D2 C3–C4 A1–A2")
@@ -73,7 +72,7 @@ test "case 3: the button rubs out every crossed-out wall, named or not, and noth
   expect is_at(tab, ".marker > g", "A4") and score(tab) == ["4", "5", "–"] and in_all(tab) == "4"
 }
 
-test "case 4: a crossed-out wall stops the ghost until it's rubbed out" {
+test "a crossed-out wall stops the ghost until it's rubbed out" {
   tab = open_first()
   pencil(tab, "B2–C2 C2–C3")
   plan(tab, "left down right")
@@ -88,7 +87,7 @@ test "case 4: a crossed-out wall stops the ghost until it's rubbed out" {
   expect stops(tab) == "C2 C4" and plan_note(tab) == "On your map, that's out in 2."
 }
 
-test "case 5: rubbing them out ends a run" {
+test "rubbing them out ends a run" {
   tab = open_first()
   tilt(tab, "left")
   tab.click("Start over")
@@ -103,7 +102,7 @@ test "case 5: rubbing them out ends a run" {
   expect pencil_marks(tab) == "No pencil marks"
 }
 
-test "case 6: a win above par keeps the crosses, and an open box checks the marks its own way" {
+test "a win above par keeps the crosses, and an open box checks the marks its own way" {
   tab = open_first()
   pencil(tab, "C2–C3 A1–A2")
   tilt(tab, "left up down left down right")

@@ -84,7 +84,6 @@ test "a game that the first release saved is still read" {
     == [1, 1, 1, 0]
 }
 
-// Case 8 of "Plan a route on my own map".
 test "the total of a save from before tilts were counted is unknown for good" {
   tab = open_first()
   tab.store_file(

@@ -1,4 +1,3 @@
-// The numbered cases are those of the ticket "Plan a route on my own map".
 import test_tabs { BrowserTab, css, wait }
 import ./helpers {
   boast, cut_open, dials, in_all, is_at, is_planning, logged_totals, open_first, open_parcel,
@@ -11,7 +10,7 @@ with test_tabs
 // The partitions that the shortest route meets.
 const walls_on_the_route = "B2–C2 C3–C4 C4–D4"
 
-test "case 1: a plan follows the pencil, and changes nothing" {
+test "a plan follows the pencil, and changes nothing" {
   tab = open_first()
   plan(tab, "left down right")
   expect tab.texts(css(".steps li")) == ["1 ← A2", "2 ↓ A4", "3 → E4"]
@@ -27,7 +26,7 @@ test "case 1: a plan follows the pencil, and changes nothing" {
   expect stops(tab) == "A2 A4"
 }
 
-test "case 4: a plan uses only the marks that are chosen" {
+test "a plan uses only the marks that are chosen" {
   tab = open_first()
   tab.click("Walls too")
   tilt(tab, "left down")
@@ -103,7 +102,7 @@ test "a plan from a ring that's off the next parcel's lid is just dropped" {
   expect stops(tab) == "A2"
 }
 
-test "case 2: a run ends at the first surprise" {
+test "a run ends at the first surprise" {
   tab = open_first()
   pencil(tab, "B2–C2 C2–C3")
   plan(tab, "left down right")
@@ -118,7 +117,7 @@ test "case 2: a run ends at the first surprise" {
   expect plan_note(tab) == "On your map, that ends at A3."
 }
 
-test "case 3: a run can make par, and the total has both tries" {
+test "a run can make par, and the total has both tries" {
   tab = open_first()
   pencil(tab, walls_on_the_route)
   tilt(tab, "left up down left down right")
@@ -138,7 +137,7 @@ test "case 3: a run can make par, and the total has both tries" {
   expect in_all(tab) == "11"
 }
 
-test "case 5: with nothing marked, each press makes one tilt, and nothing is compared" {
+test "with nothing marked, each press makes one tilt, and nothing is compared" {
   tab = open_first()
   tab.click("Nothing")
   ring(tab, "B1")
@@ -159,7 +158,7 @@ test "case 5: with nothing marked, each press makes one tilt, and nothing is com
   expect tab.is_disabled("Tilt for real") and score(tab)[0] == "2"
 }
 
-test "case 6: a plan runs only from where the marked battery is" {
+test "a plan runs only from where the marked battery is" {
   tab = open_first()
   pencil(tab, walls_on_the_route)
   tilt(tab, "right")
@@ -187,7 +186,7 @@ fn run_two_tilts(tab: BrowserTab) {
   expect score(tab)[0] == "2" and stops(tab) == "A3 A4 C4"
 }
 
-test "case 7: a run doesn't follow the player to another parcel" {
+test "a run doesn't follow the player to another parcel" {
   tab = open_first()
   run_two_tilts(tab)
   tab.click("Huge")
@@ -199,7 +198,7 @@ test "case 7: a run doesn't follow the player to another parcel" {
   expect not is_planning(tab)
 }
 
-test "case 7: a dialog ends a run, which doesn't go on once it's closed" {
+test "a dialog ends a run, which doesn't go on once it's closed" {
   (opening, closing) = each(
     ("Cut it open", "Keep it sealed"),
     ("How to play", "Close"),

@@ -38,7 +38,6 @@ test "on a phone, the log shows all its columns" {
   expect stars.x + stars.width <= leaflet.x + leaflet.width
 }
 
-// Case 7 of "Cross out the pencil walls that the battery has gone through".
 test "on a phone, there's room in the log for the whole ring round Close" {
   tab = open_tab("/?parcel=absurd-3")
   tab.resize(each(390, 320), 800)

@@ -30,7 +30,6 @@ test "the lid draws each leg, numbers each stop, and has the ghost at the last" 
   expect tab.count(css(".ghost-battery, .ghost-leg, .ghost-stop")) == 0
 }
 
-// Case 7 of "Cross out the pencil walls that the battery has gone through".
 test "on a phone, a badge lies over a pencil wall, which can still be tapped through it" {
   tab = open_parcel(Order { size: :absurd, number: 3 })
   tab.resize(390, 800)
@@ -78,7 +77,6 @@ fn plan_beside_a_wall(steps: Str) -> BrowserTab {
   tab
 }
 
-// Cases 7 and 8 of "Five faults". The wall is K8–L8.
 test "a shared badge leaves the one in the next cell to be read" {
   tab = plan_beside_a_wall("right down up left down right left right")
   expect labels_at(tab, "L8") == ["2"] and labels_at(tab, "K8") == ["6,8"]
@@ -89,7 +87,7 @@ test "a shared badge leaves the one in the next cell to be read" {
   expect stops(tab) == "L4 L8 L1 A1 A8 K8 A8 K8 A8 K8"
 }
 
-test "so does one whose numbers have two digits" {
+test "a shared badge with two-digit numbers leaves the one in the next cell to be read" {
   tab = plan_beside_a_wall("left right ".repeat(5) + "down up left down right left right")
   expect labels_at(tab, "L8") == ["11"] and labels_at(tab, "K8") == ["15,17"]
   expect_badges_apart(tab)

@@ -136,7 +136,6 @@ test "in an open box of any size, the battery follows the arrows out in par" {
   expect tab.count(css(".celebration")) == 1
 }
 
-// Case 7 of "Cross out the pencil walls that the battery has gone through".
 test "on a phone, the numbers on an open Absurd box's route are as large as a plan's" {
   tab = open_parcel(Order { size: :absurd, number: 3 })
   tab.resize(390, 800)

@@ -40,7 +40,7 @@ fn word_places(tab: BrowserTab) -> List<Text?> {
   ["HAND", "HOLE"].map(word => tab.attribute(css(".cell-label", text: word), "transform"))
 }
 
-// Case 1 of "Five faults". The partition is K1–K2, and No. 1 has none above or below its hole.
+// No. 20 has the partition K1–K2 below its hole, and No. 1 has none above or below.
 test "the hand hole's words make way for a wall only while the lid shows it" {
   usual = word_places(open_parcel(Order { size: :absurd, number: 1 }))
   tab = open_parcel(Order { size: :absurd, number: 20 })

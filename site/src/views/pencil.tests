@@ -174,7 +174,6 @@ fn ring_place(tab: BrowserTab) -> Text? {
   if tab.count(css(".ring")) == 0 { none } else { tab.attribute(css(".ring"), "transform") }
 }
 
-// Case 3 of "Five faults".
 test "a click that slips a pixel as the box settles marks what was pressed" {
   (pressed, marks, ring) = each(
     ("K7–K8", "Pencil marks: above K8", none),
