@@ -1,5 +1,7 @@
 import test_tabs { css, open_tab, wait }
-import ./helpers { boast, dials, in_all, logged_totals, said, score, shortest_route, tilt }
+import ./helpers {
+  boast, dials, in_all, logged_totals, open_first, said, score, shortest_route, tilt,
+}
 import ./rules/order { Order }
 import ./rules/packer
 
@@ -146,6 +148,17 @@ test "a challenge has the best score and a link to the same parcel" {
   copied = tab.copied() else ""
   expect copied.contains("Large No. 1\n⭐⭐ Out in 6 tilts (par 5), 6 in all\nhttp")
   expect copied.ends_with("/?parcel=large-1")
+}
+
+test "twice par earns two stars and a tilt more earns one, as the challenge says" {
+  tab = open_first()
+  tilt(tab, "up ".repeat(6) + shortest_route)
+  expect tab.count(css(".outcome .earned")) == 1
+  expect boast(tab) == "⭐ Out in 11 tilts (par 5), 11 in all"
+  tab.click("Start over")
+  tilt(tab, "up ".repeat(5) + shortest_route)
+  expect tab.count(css(".outcome .earned")) == 2
+  expect boast(tab) == "⭐⭐ Out in 10 tilts (par 5), 21 in all"
 }
 
 test "on a phone the page fits, and the score is beside the box" {

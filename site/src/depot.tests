@@ -47,6 +47,21 @@ test "a broken link says so, and brings another parcel" {
   expect tab.count(css(".alert")) == 0
 }
 
+test "a broken link brings the parcel that was last played, with its game" {
+  tab = open_parcel(Order { size: :huge, number: 7 })
+  tilt(tab, "up")
+  tab.visit("/?parcel=huge-0")
+  expect tab.has_text(css(".alert"), "got lost in the mail")
+  expect title(tab) == "Huge No. 7" and score(tab)[0] == "1"
+}
+
+test "the parcel with the highest number leads on to the first" {
+  tab = open_parcel(Order { size: :large, number: 99_999_999 })
+  cut_open(tab)
+  tab.click("Next parcel")
+  expect title(tab) == "Large No. 1"
+}
+
 test "today's parcel changes overnight, without a reload" {
   tab = open_tab("/")
   tab.click("Today's parcel")

@@ -87,6 +87,14 @@ test "a shared badge leaves the one in the next cell to be read" {
   expect stops(tab) == "L4 L8 L1 A1 A8 K8 A8 K8 A8 K8"
 }
 
+test "a shared badge is cut short while another step stops in its cell, and no longer" {
+  tab = plan_beside_a_wall("right down up left down right left right down")
+  expect labels_at(tab, "K8") == ["6+", "9"] and labels_at(tab, "L8") == ["2"]
+  expect_badges_apart(tab)
+  tab.click("Take back")
+  expect labels_at(tab, "K8") == ["6,8"]
+}
+
 test "a shared badge with two-digit numbers leaves the one in the next cell to be read" {
   tab = plan_beside_a_wall("left right ".repeat(5) + "down up left down right left right")
   expect labels_at(tab, "L8") == ["11"] and labels_at(tab, "K8") == ["15,17"]

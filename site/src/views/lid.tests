@@ -56,6 +56,35 @@ test "the hand hole's words make way for a wall only while the lid shows it" {
   expect word_places(tab) == moved
 }
 
+// How far down the page the middle of an element is.
+fn level(tab: BrowserTab, target: Str) -> F64 {
+  box = tab.bounding_box(target)
+  box.y + box.height / 2.0 - tab.bounding_box(css("html")).y
+}
+
+test "HAND moves up beyond a pencil wall where there's no partition, and back when it's gone" {
+  tab = open_parcel(Order { size: :absurd, number: 3 })
+  wait(1s)
+  usual = word_places(tab)
+  pencil(tab, "G7–G8")
+  wait(1s)
+  expect word_places(tab)[0] != usual[0] and word_places(tab)[1] == usual[1]
+  hand = tab.bounding_box(css(".cell-label", text: "HAND"))
+  expect hand.y + hand.height <= tab.bounding_box(css(".penciled")).y
+  pencil(tab, "G7–G8")
+  expect word_places(tab) == usual
+}
+
+// The first leg goes up on No. 3, and down or right on No. 11.
+test "in an open box, START is on the side of its cross away from the first leg's number" {
+  (number, is_above) = each((3, false), (11, true))
+  tab = open_parcel(Order { size: :absurd, number })
+  cut_open(tab)
+  wait(1s)
+  (word, cross) = (level(tab, css(".start text")), level(tab, css(".start path")))
+  expect if is_above { word < cross } else { word > cross }
+}
+
 test "the words on a new parcel don't tell whether there's a partition beside its hole" {
   (size, walled) = each((BoxSize.huge, 2), (BoxSize.enormous, 8), (BoxSize.absurd, 11))
   help = each("Nothing", "Battery", "Walls too")

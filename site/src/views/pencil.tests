@@ -1,8 +1,8 @@
 import random
 import test_tabs { BrowserTab, css, open_blank_tab, open_tab, wait }
 import ../helpers {
-  cell_width, click_lid, click_on, is_at, middle_of, open_first, open_parcel, pencil_marks,
-  placed_in, point_to, spot, tilt,
+  cell_width, click_lid, click_on, is_at, middle_of, open_first, open_parcel, path_along, paths,
+  pencil_marks, placed_in, point_to, spot, tilt,
 }
 import ../rules/grid { Cell, Direction }
 import ../rules/order { BoxSize, Order }
@@ -63,6 +63,33 @@ test "a click in the middle of a cell rings it" {
   expect tab.attribute(css(".ring"), "transform") == "translate(108 348) scale(1.2)"
   click_on(tab, "A3")
   expect tab.count(css(".ring, .penciled")) == 0
+}
+
+test "a mouse that hovers lights up the line that a click would pencil, and marks nothing" {
+  tab = open_first()
+  wait(1s)
+  point_to(tab, "B2–C2")
+  expect paths(tab, ".pending") == [path_along(:large, at("B2").edge(:right))]
+  if each(true, false) { point_to(tab, "C2") } else { tab.hover("Start over") }
+  expect tab.count(css(".pending, .penciled, .ring")) == 0
+}
+
+fn drag_and_come_back(tab: BrowserTab, from: Str, to: Str) {
+  point_to(tab, from)
+  tab.pointer_down()
+  point_to(tab, to)
+  expect tab.count(css(".pending")) == 3
+  point_to(tab, from)
+  tab.pointer_up()
+}
+
+test "a drag that comes back to where it began is a tap there" {
+  tab = open_first()
+  wait(1s)
+  drag_and_come_back(tab, "B2–C2", "B4–C4")
+  expect pencil_marks(tab) == "Pencil marks: left of C2" and tab.count(css(".ring")) == 0
+  drag_and_come_back(tab, "A3", "C3")
+  expect pencil_marks(tab) == "Pencil marks: left of C2" and is_at(tab, ".ring", "A3")
 }
 
 test "a second finger doesn't take over a stroke" {
