@@ -4,6 +4,7 @@ import json
 
 from support.chromium import run_checks
 from support.pictures import DESK, PHONE, expect_apart, expect_plain, resize
+from support.storage import plant_save
 
 GRIDS = {"large": (5, 4), "huge": (7, 5), "enormous": (9, 6), "absurd": (12, 8)}
 
@@ -15,13 +16,6 @@ WALLS = ".bumped, .partition, .fluting"
 # As on a device that has none of the narrow fonts.
 WIDE_FONT = ":root { --font-heading: 'DejaVu Sans', Verdana, sans-serif !important }"
 NO_OUTLINES = ".cell-label { stroke: none !important }"
-
-SAVE_A_FORGERY = """{
-  const put = IDBObjectStore.prototype.put
-  IDBObjectStore.prototype.put = function (file) {
-    return put.call(this, { ...file, body: window.forgery ?? file.body })
-  }
-}"""
 
 
 def has_wall(path):
@@ -70,14 +64,12 @@ def every_line(columns, rows):
 # A save that's believed can put a wall wherever one could ever be.
 def a_sealed_lid_shows_a_wall_on_any_line(tab):
     tab.click("Walls too")
-    saving = tab.open_another(SAVE_A_FORGERY)
+    saving = tab.open_another()
     saving.wait_for_saves()
     for code in PARCELS:
         lines = every_line(*GRIDS[code.split("-")[0]])
-        forgery = json.dumps({"findings": {"bumped": lines}})
-        saving.run(f"window.forgery = JSON.stringify({forgery})")
         saving.visit(code)
-        saving.tilt("up")
+        plant_save(saving, json.dumps({"findings": {"bumped": lines}}))
         tab.visit(code)
         tab.expect("document.querySelectorAll('.bumped').length", len(lines))
 

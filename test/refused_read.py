@@ -3,68 +3,51 @@
 
 A page test can't make a read fail, so this drives the built site in Chromium.
 """
-import time
-
-from support.chromium import SCORE, Tab, open_site, run_checks
-
-REFUSE_STORAGE = """{
-  const open = IDBFactory.prototype.open
-  IDBFactory.prototype.open = () => { throw new DOMException("Connection lost", "UnknownError") }
-  window.mendStorage = () => { IDBFactory.prototype.open = open }
-}"""
-REFUSE_FROM_NOW_ON = """IDBDatabase.prototype.transaction = () => {
-  throw new DOMException("Connection lost", "UnknownError")
-}"""
-CUT_SAVES_SHORT = """{
-  const put = IDBObjectStore.prototype.put
-  IDBObjectStore.prototype.put = function (file) {
-    return put.call(this, { ...file, body: '{"tilts":["le' })
-  }
-}"""
-MARKS = "document.querySelector('#pencil')?.ariaLabel"
-IS_WARNED = """document.body.innerText.includes("this game won't be saved")"""
-OFFERS_DISCARD = "document.body.innerText.includes('Discard the old save')"
+from support.chromium import IS_WARNED, MARKS, OFFERS_DISCARD, SCORE, run_checks
+from support.storage import CUT_SHORT, NEVER_GIVE_UP, REFUSE_FROM_NOW_ON, REFUSE_STORAGE, plant_save
 
 
-def play(browser, address):
-    # Nothing shows when a page has finished reading or saving, so these pauses allow for that.
-    first = Tab(browser, address)
-    time.sleep(3)
-    first.press("up", shift=True)
-    first.press("up left down left down right")
-    Tab(browser, address).expect(SCORE, "6 5 6")
+def play_after_a_refused_read_leaves_the_save_alone_even_once_storage_works(tab):
+    tab.press("up", shift=True)
+    tab.tilt("up left down left down right")
+    tab.open_another().expect(SCORE, "6 5 6")
 
-    refused = Tab(browser, address, REFUSE_STORAGE)
-    time.sleep(3)
-    refused.press("left")
+    # It's the refusal that has to bring the warning, and not the end of the page's wait.
+    refused = tab.open_another(REFUSE_STORAGE + NEVER_GIVE_UP)
+    refused.expect(IS_WARNED, True)
+    refused.tilt("left")
     refused.expect(f"[{IS_WARNED}, {OFFERS_DISCARD}]", [True, False])
     refused.run("mendStorage()")
-    refused.press("down")
+    refused.tilt("down")
     refused.expect(SCORE, "2 5 –")
-    time.sleep(3)
 
-    later = Tab(browser, address)
-    later.expect(SCORE, "6 5 6")
-    later.expect(MARKS, "Pencil marks: above D2")
-    later.expect(IS_WARNED, False)
-    refused.expect(IS_WARNED, True)
-    refused.expect(OFFERS_DISCARD, False)
+    # Another tab's save has this one read again. Once its own next save has landed, so has any
+    # that it made wrongly before.
+    tab.visit("huge-1")
+    tab.tilt("up")
+    refused.visit("huge-1")
+    refused.expect(f"[parseInt({SCORE}), {IS_WARNED}]", [1, False])
+    refused.tilt("up")
+    tab.expect(f"parseInt({SCORE})", 2)
+
+    later = tab.open_another()
+    later.visit("large-1")
+    later.expect(f"[{SCORE}, {MARKS}, {IS_WARNED}]", ["6 5 6", "Pencil marks: above D2", False])
+    refused.visit("large-1")
+    refused.expect(f"[{SCORE}, {IS_WARNED}, {OFFERS_DISCARD}]", ["2 5 –", True, False])
 
 
 def the_offer_to_discard_ends_when_a_later_read_is_refused(damaging):
-    damaging.run(CUT_SAVES_SHORT)
-    damaging.press("left")
+    plant_save(damaging, CUT_SHORT)
     refused = damaging.open_another()
     refused.expect(OFFERS_DISCARD, True)
     refused.run(REFUSE_FROM_NOW_ON)
 
-    mending = damaging.open_another()
-    mending.click("Discard the old save")
-    mending.click("Discard it")
-    mending.expect(IS_WARNED, False)
+    damaging.open_another().discard_save()
     refused.expect(f"[{IS_WARNED}, {OFFERS_DISCARD}]", [True, False])
 
 
-with open_site() as site:
-    play(*site)
-run_checks(the_offer_to_discard_ends_when_a_later_read_is_refused)
+run_checks(
+    play_after_a_refused_read_leaves_the_save_alone_even_once_storage_works,
+    the_offer_to_discard_ends_when_a_later_read_is_refused,
+)

@@ -3,16 +3,10 @@
 import time
 
 from support.chromium import IN_ALL, STEPS, run_checks
+from support.storage import HOLD_UP_READS, NEVER_GIVE_UP
 
 # Column E has no partitions across it, so none of these is a surprise.
 LONGEST_PLAN = "right " + "up down " * 19 + "up"
-
-# The request never gets an answer, and however slow this machine is, the page doesn't give up on it.
-HOLD_UP_READS = """{
-  IDBFactory.prototype.open = () => new EventTarget()
-  const set = setTimeout
-  window.setTimeout = (work, delay, ...rest) => set(work, delay > 4000 ? 1e9 : delay, ...rest)
-}"""
 
 
 def the_longest_plan_runs_to_its_end_while_another_parcel_is_played(tab):
@@ -31,7 +25,7 @@ def the_longest_plan_runs_to_its_end_while_another_parcel_is_played(tab):
 
 
 def nothing_runs_until_the_saves_have_been_read(tab):
-    waiting = tab.open_another(HOLD_UP_READS)
+    waiting = tab.open_another(HOLD_UP_READS + NEVER_GIVE_UP)
     waiting.plan("right")
     waiting.type_key("g")
     assert (waiting.run(STEPS), waiting.run(IN_ALL)) == (1, 0)

@@ -1,6 +1,7 @@
 #!/usr/bin/env python3
 """A sealed box as Chromium draws it, styles and all. A page test can't read those pixels."""
 from support.chromium import run_checks
+from support.pictures import resize, settle
 
 # These may differ from one tilt to the next. site/src/sealed.tests reads the captions.
 HIDE_DIALS_AND_CAPTIONS = """for (const part of document.querySelectorAll('.scale svg, .caption')) {
@@ -10,8 +11,7 @@ HIDE_DIALS_AND_CAPTIONS = """for (const part of document.querySelectorAll('.scal
 
 def picture(tab):
     """The stage, once the box has settled."""
-    tab.expect("document.querySelector('[data-leaning]') === null", True)
-    tab.run("for (const animation of document.getAnimations()) animation.finish()")
+    settle(tab)
     tab.run(HIDE_DIALS_AND_CAPTIONS)
     stage = tab.run("document.querySelector('.stage').getBoundingClientRect().toJSON()")
     return tab.call("Page.captureScreenshot", clip={**stage, "scale": 1})["data"]
@@ -19,8 +19,7 @@ def picture(tab):
 
 def with_nothing_the_box_is_drawn_alike_wherever_the_battery_stops(tab):
     for width in [1280, 390]:
-        tab.call("Emulation.setDeviceMetricsOverride",
-                 width=width, height=800, deviceScaleFactor=1, mobile=False)
+        resize(tab, (width, 800, 1))
         tab.start_over()
         tab.click("Nothing")
         at_start = picture(tab)

@@ -6,37 +6,9 @@ A page test can't hold up a read, so this drives the built site in Chromium.
 import itertools
 import time
 
-from support.chromium import IN_ALL, SCORE, run_checks
+from support.chromium import BATTERY, IN_ALL, IS_WARNED, MARKS, OFFERS_DISCARD, SCORE, run_checks
+from support.storage import HOLD_UP_READS
 
-# The page's request gets its answer only once `answer` has been called.
-HOLD_UP_READS = """{
-  const open = IDBFactory.prototype.open
-  const released = new Promise(resolve => { window.answer = resolve })
-  IDBFactory.prototype.open = function (...what) {
-    const held = new EventTarget()
-    released.then(({ isRefused } = {}) => {
-      const pass = event => {
-        held[`on${event.type}`]?.(event)
-        held.dispatchEvent(new Event(event.type))
-      }
-      if (isRefused) {
-        held.error = new DOMException("Connection lost", "UnknownError")
-        return pass(new Event("error"))
-      }
-      const real = open.apply(this, what)
-      for (const name of ["result", "error", "transaction"]) {
-        Object.defineProperty(held, name, { get: () => real[name] })
-      }
-      real.onsuccess = real.onerror = real.onupgradeneeded = pass
-    })
-    return held
-  }
-}"""
-BATTERY = """[...document.querySelectorAll('.answer')]
-    .map(it => it.textContent.split(' ')[1]).join('')"""
-MARKS = "document.querySelector('#pencil').ariaLabel"
-IS_WARNED = """document.body.innerText.includes("this game won't be saved")"""
-OFFERS_DISCARD = "document.body.innerText.includes('Discard the old save')"
 ANSWER_IN_TWO_SECONDS = HOLD_UP_READS + """
   setTimeout(answer, 2000)
   window.wasWarned = false

@@ -17,6 +17,11 @@ TITLE = "document.querySelector('aside h2')?.textContent"
 IN_ALL = "parseInt(document.querySelector('.in-all dd').textContent)"
 IS_PLANNING = "document.querySelector('.is-planning') !== null"
 STEPS = "document.querySelectorAll('.steps li').length"
+BATTERY = """[...document.querySelectorAll('.answer')]
+    .map(it => it.textContent.split(' ')[1]).join('')"""
+MARKS = "document.querySelector('#pencil').ariaLabel"
+IS_WARNED = """document.body.innerText.includes("this game won't be saved")"""
+OFFERS_DISCARD = "document.body.innerText.includes('Discard the old save')"
 
 
 class Chromium:
@@ -118,11 +123,17 @@ class Tab:
         self.click("Cut the tape")
         self.expect("document.querySelector('.partition') !== null", True)
 
+    def discard_save(self):
+        self.click("Discard the old save")
+        self.click("Discard it")
+        self.expect(IS_WARNED, False)
+
     def wait_for_saves(self):
-        """The only sign that the saves have been read is that a tilt counts."""
+        """A tilt counts once the saves have been read, or once the page has given up and warns."""
         while self.tilts() == 0:
             self.press("up")
             time.sleep(0.05)
+        assert not self.run(IS_WARNED), "the saves weren't read in time"
         self.start_over()
 
     def run(self, script):
