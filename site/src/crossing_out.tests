@@ -1,7 +1,10 @@
 // Pencil walls that the battery has gone through, as the lid and the slip show them.
 import json
 import test_tabs { BrowserTab, css, wait }
-import ./helpers { attribute_of_each, click_on, cut_open, in_all, is_at, is_planning, open_first, paths, pencil, pencil_marks, plan, plan_note, score, stops, tilt }
+import ./helpers {
+  attribute_of_each, click_on, cut_open, in_all, is_at, is_planning, open_first, paths, pencil,
+  pencil_marks, plan, plan_note, score, stops, tilt,
+}
 import ./rules/progress { Progress }
 import ./rules/samples { at }
 

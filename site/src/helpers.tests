@@ -17,6 +17,7 @@ import ./rules/grid { Cell, Direction, Edge }
 import ./rules/order { BoxSize, Order }
 import ./rules/samples { at }
 
+pub const large_one = Order { size: :large, number: 1 }
 pub const shortest_route = "left down left down right"
 
 // The sound is off, so that a test can stay in the simulated browser, which is much quicker.
@@ -27,9 +28,7 @@ pub fn open_parcel(ordered: Order, browser: Str = "tab") -> BrowserTab {
   tab
 }
 
-pub fn open_first(browser: Str = "tab") -> BrowserTab {
-  open_parcel(Order { size: :large, number: 1 }, browser: browser)
-}
+pub fn open_first(browser: Str = "tab") -> BrowserTab { open_parcel(large_one, browser: browser) }
 
 pub fn title(tab: BrowserTab) -> Text { tab.texts(css("aside h2")).join("") }
 

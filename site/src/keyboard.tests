@@ -1,5 +1,7 @@
 import test_tabs { css, open_tab }
-import ./helpers { is_at, open_first, open_parcel, pencil_marks, press_each, ring, score, shortest_route }
+import ./helpers {
+  is_at, open_first, open_parcel, pencil_marks, press_each, ring, score, shortest_route,
+}
 import ./rules/grid { Cell, Direction }
 import ./rules/order { BoxSize, Order }
 

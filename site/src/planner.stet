@@ -4,6 +4,7 @@ import ./rules/game { Move }
 import ./rules/grid { Direction }
 import ./rules/itinerary { Itinerary }
 import ./rules/scene { Scene }
+import ./saves
 import ./session
 import ./settings
 
@@ -48,7 +49,7 @@ task keep_running {
 }
 
 pub fn toggle() {
-  claim never uses depot.save
+  claim never uses saves.save
 
   @planned = if @is_offered and not @is_on { Itinerary(depot.current) } else { none }
 }
@@ -59,14 +60,14 @@ pub fn steer(direction: Direction) {
 }
 
 fn add_step(direction: Direction) {
-  claim never uses depot.save
+  claim never uses saves.save
 
   shown = @lid
   if edit @planned is some(planned) { planned.add(shown, direction) }
 }
 
 pub fn take_back() {
-  claim never uses depot.save
+  claim never uses saves.save
 
   if edit @planned is some(planned) { planned.take_back() }
 }
@@ -81,12 +82,12 @@ pub fn stop() {
 
 fn next_move() -> Move? {
   // A tilt does nothing until the saves have been read, which would pass for a surprise.
-  if depot.is_loading { none } else { @planned?.next_move(@now) }
+  if saves.is_loading { none } else { @planned?.next_move(@now) }
 }
 
 fn tilt_next() {
   // The game changes only by one ordinary tilt, which is the one that the plan allows.
-  claim never uses depot.save except [session.tilt]
+  claim never uses saves.save except [session.tilt]
   claim session.tilt.calls.size <= 1
   claim before session.tilt(direction) {
     last next_move returned some(move) and move.direction == direction

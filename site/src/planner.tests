@@ -1,5 +1,8 @@
 import test_tabs { BrowserTab, css, wait }
-import ./helpers { boast, cut_open, dials, in_all, is_at, is_planning, logged_totals, open_first, open_parcel, pencil, pencil_marks, plan, plan_note, press_each, ring, said, score, shortest_route, stops, tilt }
+import ./helpers {
+  boast, cut_open, dials, in_all, is_at, is_planning, logged_totals, open_first, open_parcel,
+  pencil, pencil_marks, plan, plan_note, press_each, ring, said, score, shortest_route, stops, tilt,
+}
 import ./rules/order { Order }
 
 with test_tabs

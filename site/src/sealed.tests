@@ -3,7 +3,10 @@
 import json
 import random
 import test_tabs { BrowserTab, css }
-import ./helpers { in_all, open_first, open_parcel, path_across, path_along, paths, placed_in, press_each, ring, said, score }
+import ./helpers {
+  in_all, open_first, open_parcel, path_across, path_along, paths, placed_in, press_each, ring,
+  said, score,
+}
 import ./rules/assistance { Assistance }
 import ./rules/commentary
 import ./rules/game { Game }

@@ -11,10 +11,11 @@ import ./rules/packer
 import ./rules/rattle
 import ./rules/scales
 import ./rules/stroke { Stroke }
+import ./saves
 import ./settings
 import ./sound
 
-pub live notes = depot.progress_on(depot.current)
+pub live notes = saves.progress_on(depot.current)
 pub live parcel = packer.pack(depot.current)
 pub live game = Game.replay(@parcel, @notes.tilts)
 pub live readings = @game.readings()
@@ -58,7 +59,7 @@ pub fn tilt(direction: Direction) {
 
   // A win at par opens the box, but only once the battery has stopped.
   was_open = @notes.is_open
-  depot.save_tilt(@parcel, direction)
+  saves.save_tilt(@parcel, direction)
   lean(direction)
   if settings.has_sound() { make_noise(was_open) }
 
@@ -66,7 +67,7 @@ pub fn tilt(direction: Direction) {
   if @marked_cell is not none { @ringed = none }
 }
 
-pub fn start_over() { depot.save_start_over() }
+pub fn start_over() { saves.save_start_over() }
 
 pub action ask_to_cut_open() {
   skip if running
@@ -77,7 +78,7 @@ pub action ask_to_cut_open() {
     accept: "Cut the tape",
     decline: "Keep it sealed",
   )
-  if is_sure { depot.save_cut_open() }
+  if is_sure { saves.save_cut_open() }
 }
 
 pub action ask_to_discard_save() {
@@ -85,7 +86,7 @@ pub action ask_to_discard_save() {
 
   asked = depot.current
   if not await agrees_to_discard(asked) { return }
-  if not depot.discard_save(asked) {
+  if not saves.discard_save(asked) {
     toasts.show("That save has changed since you were asked, so it's been left alone.")
   }
 }
@@ -106,16 +107,16 @@ pub fn draw(line: Stroke) {
   if line.tapped_cell(@parcel.carton.grid) is some(cell) {
     @ringed = if @ringed == cell { none } else { cell }
   } else {
-    depot.save_pencil(line.edges(@parcel.carton.grid))
+    saves.save_pencil(line.edges(@parcel.carton.grid))
   }
 }
 
 pub fn pencil_beside(side: Direction) {
   edge = @pencil_cell.edge(side)
-  if @parcel.carton.grid.is_inner(edge) { depot.save_pencil([edge]) }
+  if @parcel.carton.grid.is_inner(edge) { saves.save_pencil([edge]) }
 }
 
-pub fn rub_out_mistakes() { depot.save_rub_out(@parcel, settings.help) }
+pub fn rub_out_mistakes() { saves.save_rub_out(@parcel, settings.help) }
 
 pub fn move_ring(direction: Direction) {
   next = @pencil_cell.neighbor(direction)

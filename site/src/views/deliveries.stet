@@ -1,9 +1,9 @@
 // A table of every parcel that the player has begun.
 import fields
 import extra/data_table
-import ../depot
 import ../rules/order { Order }
 import ../rules/progress { Progress }
+import ../saves
 import ./outcome { Stars }
 
 pub data Delivery {
@@ -41,7 +41,7 @@ fn status(notes: Progress) -> Text {
 }
 
 pub view Deliveries(on.choose) {
-  live rows = depot.begun.map(ordered => delivery(ordered, depot.progress_on(ordered)))
+  live rows = saves.begun.map(ordered => delivery(ordered, saves.progress_on(ordered)))
   live columns = [
     data_table.column("title", "Parcel", cell_class: "wrap"),
     data_table.column("status", "Status", cell_class: "wrap"),

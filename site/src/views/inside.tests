@@ -1,5 +1,8 @@
 import test_tabs { css, open_tab, wait }
-import ../helpers { click_on, cut_open, open_first, open_parcel, path_along, paths, pencil_marks, placed_in, plan, press_each, said, score, shortest_route, tilt }
+import ../helpers {
+  click_on, cut_open, open_first, open_parcel, path_along, paths, pencil_marks, placed_in, plan,
+  press_each, said, score, shortest_route, tilt,
+}
 import ../rules/grid { Cell, Direction }
 import ../rules/order { BoxSize, Order }
 import ../rules/packer

@@ -3,6 +3,7 @@ import locale
 import router
 import ../depot
 import ../rules/order { BoxSize, Order }
+import ../saves
 import ../settings
 import ./deliveries { Deliveries }
 import ./instructions { Instructions }
@@ -17,7 +18,7 @@ pub view Masthead() {
     <nav aria-label="Box sizes">
       for size in BoxSize.all {
         <a
-          href={depot.link(depot.first_unfinished(size))}
+          href={depot.link(saves.first_unfinished(size))}
           aria-current={if size == depot.current.size { "true" }}
         >
           {size.title}

@@ -2,6 +2,7 @@
 import icons { Icon }
 import ../depot
 import ../rules/progress { Record }
+import ../saves
 import ../session
 
 pub view Outcome() {
@@ -28,11 +29,11 @@ pub view Outcome() {
 
 view WhatNext() {
   <div class="what-next">
-    <a class="button primary" href={depot.link(depot.first_unfinished(depot.current.size))}>
+    <a class="button primary" href={depot.link(saves.first_unfinished(depot.current.size))}>
       "Next parcel"
     </a>
     if depot.current.size.bigger() is some(size) {
-      <a class="button" href={depot.link(depot.first_unfinished(size))}>"Bigger box"</a>
+      <a class="button" href={depot.link(saves.first_unfinished(size))}>"Bigger box"</a>
     }
   </div>
 }
