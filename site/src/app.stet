@@ -37,11 +37,11 @@ view Page() {
     if depot.is_link_broken {
       <p class="alert warning">"The parcel in that link got lost in the mail. Here's another."</p>
     }
-    if saves.is_save_unread {
+    if saves.state.needs_warning() {
       <p class="alert warning" role="alert">
         "This parcel's saved game couldn't be read, so it's been left alone. "
         "You can still play, but this game won't be saved."
-        if saves.can_discard(depot.current) {
+        if saves.state.offers_discard {
           <button class="small" on.click={session.ask_to_discard_save()}>
             "Discard the old save"
           </button>

@@ -81,8 +81,8 @@ pub fn stop() {
 }
 
 fn next_move() -> Move? {
-  // A tilt does nothing until the saves have been read, which would pass for a surprise.
-  if saves.is_loading { none } else { @planned?.next_move(@now) }
+  // A tilt does nothing while the saves are awaited, which would pass for a surprise.
+  if saves.state.takes_play { @planned?.next_move(@now) } else { none }
 }
 
 fn tilt_next() {

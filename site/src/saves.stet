@@ -8,6 +8,7 @@ import ./rules/mistakes
 import ./rules/order { BoxSize, Order }
 import ./rules/parcel { Parcel }
 import ./rules/progress { Progress }
+import ./rules/save_state { SaveState }
 
 const patience = 5s
 
@@ -22,30 +23,32 @@ var is_out_of_patience = false
 // For each game that's on its way to the disk, the save that it's meant to replace.
 var replacing = Map<Text, Progress?>()
 
-// A read that's overdue counts as refused, until its answer comes.
-pub live is_loading = @saved.is_loading and not @is_out_of_patience
-pub live is_save_unread = not @is_loading and not can_save(depot.current)
+// The state of the save of the parcel that's on the scales.
+pub live state = state_of(depot.current)
 
 // Every parcel that has been played, from the smallest up.
 pub live begun = (@saved.all.keys() + @stand_ins.keys().filter(code => not @saved.all.has(code)))
   .filter_map(code => Order.from_code(code))
   .sorted_by(it => (Int(it.size), it.number))
 
-task wait_for_saves {
+task run_out_of_patience {
   await sleep(patience)
   @is_out_of_patience = true
 }
 
-pub fn progress_on(wanted: Order) -> Progress {
-  @stand_ins.get(wanted.code()) else saved_game(wanted) else Progress()
+// Saving mustn't replace a game that the player hasn't been shown. So a stand-in is saved only by
+// `discard_save`, even if a later read works.
+fn state_of(wanted: Order) -> SaveState {
+  if @saved.is_loading and not @is_out_of_patience { return :awaited }
+  if not has_read_saves() { return :unread }
+  if is_damaged(wanted) { return :damaged }
+  if @stand_ins.has(wanted.code()) { :set_aside } else { :in_use }
 }
 
 fn has_read_saves() -> Bool { not @saved.is_loading and not @saved.is_unavailable }
 
-// Saving mustn't replace a game that the player hasn't been shown. A stand-in is saved only by
-// `discard_save`, even if a later read works.
-fn can_save(wanted: Order) -> Bool {
-  has_read_saves() and not is_damaged(wanted) and not @stand_ins.has(wanted.code())
+pub fn progress_on(wanted: Order) -> Progress {
+  @stand_ins.get(wanted.code()) else saved_game(wanted) else Progress()
 }
 
 fn saved_game(wanted: Order) -> Progress? {
@@ -72,14 +75,11 @@ pub fn save_rub_out(packed: Parcel, help: Assistance) {
   change(it => mistakes.rub_out(edit it, packed.carton, help))
 }
 
-// A save that the browser hasn't read may be a good one.
-pub fn can_discard(wanted: Order) -> Bool { has_read_saves() and is_damaged(wanted) }
-
 // Saves the game that's shown in place of a damaged save. Returns false if there's no such save.
 pub fn discard_save(wanted: Order) -> Bool {
   claim before save(_, _) { last has_read_saves returned true }
 
-  if not can_discard(wanted) { return false }
+  if not state_of(wanted).offers_discard { return false }
   save(wanted.code(), progress_on(wanted))
   @stand_ins.swap_remove(wanted.code())
   true
@@ -89,12 +89,12 @@ pub fn discard_save(wanted: Order) -> Bool {
 fn change(make_change: fn(edit Progress)) {
   claim before save(_, _) { last has_read_saves returned true }
 
-  // The saved game may be about to appear.
-  if @is_loading { return }
+  found = state_of(depot.current)
+  if not found.takes_play { return }
   var changed = progress_on(depot.current)
   make_change(edit changed)
   if changed == progress_on(depot.current) { return }
-  if can_save(depot.current) {
+  if found.is_saved {
     save(depot.current.code(), changed)
   } else {
     @stand_ins[depot.current.code()] = changed
