@@ -150,7 +150,7 @@ pub fn plan(tab: BrowserTab, directions: Str) {
 pub fn stops(tab: BrowserTab) -> Text { tab.texts(css(".steps b")).join(" ") }
 pub fn plan_note(tab: BrowserTab) -> Text { tab.texts(css(".plan-note")).join("") }
 
-// The rest say where things should be on the lid of any box, without asking the page's own Plan.
+// The rest say where things should be on the lid of any box, without asking the page's Geometry.
 pub table cell_width(size: BoxSize) -> Int {
   :large    => 120
   :huge     => 96

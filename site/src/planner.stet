@@ -24,8 +24,8 @@ pub live now = Scene {
   ringed: session.ringed,
 }
 
-pub live lid = @now.chart()
-pub live ghost = if @planned is some(planned) { @lid.ghost(planned.steps) } else { none }
+pub live chart = @now.chart()
+pub live ghost = if @planned is some(planned) { @chart.ghost(planned.steps) } else { none }
 
 task end_planning {
   restart on depot.current, @is_offered
@@ -62,7 +62,7 @@ pub fn steer(direction: Direction) {
 fn add_step(direction: Direction) {
   claim never uses saves.save
 
-  shown = @lid
+  shown = @chart
   if edit @planned is some(planned) { planned.add(shown, direction) }
 }
 

@@ -35,15 +35,15 @@ pub fn Itinerary.new(order: Order) -> Itinerary {
 
 pub fn Itinerary.is_running(self) -> Bool { @phase is :running(_) }
 
-pub fn Itinerary.add(edit self, lid: Chart, direction: Direction) {
-  spec is_inside = lid.ghost(old @steps) is some(ghost) and ghost.cell != lid.carton.hole
+pub fn Itinerary.add(edit self, chart: Chart, direction: Direction) {
+  spec is_inside = chart.ghost(old @steps) is some(ghost) and ghost.cell != chart.carton.hole
   claim if is_inside and old @steps.size < 40 and not old @is_running() {
     @steps == old @steps + [direction]
   } else {
     identical(self, old self)
   }
 
-  ghost = lid.ghost(@steps) else return
+  ghost = chart.ghost(@steps) else return
   if ghost.is_out or @steps.size == max_steps or @is_running() { return }
   @steps.push(direction)
   @phase = :drafting
@@ -72,9 +72,9 @@ pub fn Itinerary.next_move(self, now: Scene) -> Move? {
   claim if result is some(move) { move.direction == @steps.first() }
 
   if now.order != @order or @is_disturbed(now) { return none }
-  lid = now.chart()
-  if lid.is_ring_astray() { return none }
-  lid.ghost(@steps)?.moves.first()
+  chart = now.chart()
+  if chart.is_ring_astray() { return none }
+  chart.ghost(@steps)?.moves.first()
 }
 
 // Takes the first step off the plan, once it has been made for real.
@@ -125,15 +125,15 @@ pub fn Itinerary.stop(edit self) {
 }
 
 pub fn Itinerary.describe(self, now: Scene) -> Text {
-  lid = now.chart()
-  ghost = lid.ghost(@steps) else return "Ring the cell where you think the battery is."
+  chart = now.chart()
+  ghost = chart.ghost(@steps) else return "Ring the cell where you think the battery is."
   if ghost.is_out and ghost.moves.is_empty() {
     "The ring is on the hand hole. Ring another cell to plan from."
   } else if ghost.is_out {
     "On your map, that's out in {ghost.moves.size}."
   } else if @phase is :surprised(surprise)
       and surprise.tilts == now.game.tilts
-      and lid.marked is some(found) {
+      and chart.marked is some(found) {
     "Step {surprise.step} should have ended at {surprise.planned.name()}, but the scales say {found.name()}."
   } else if @steps.is_empty() {
     "Planning from {ghost.cell.name()}. The arrows add steps, and don't tilt the box."

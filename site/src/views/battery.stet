@@ -1,6 +1,6 @@
 import ../rules/game { Move }
 import ../rules/grid { Cell }
-import ./plan { Plan }
+import ./geometry { Geometry }
 
 pub view Battery() {
   <g class="battery" transform="rotate(-18)">
@@ -23,10 +23,10 @@ pub view Outline() {
 }
 
 // Draws its children in `cell`, sliding them there if the battery has just moved.
-pub view Sliding(plan: Plan, cell: Cell, move: Move?, children: view()) {
+pub view Sliding(geometry: Geometry, cell: Cell, move: Move?, children: view()) {
   live from = move?.from else cell
 
-  <g transform={plan.place_in(cell)}>
+  <g transform={geometry.place_in(cell)}>
     // A new key starts the animation again, so that quick tilts never cut a corner.
     <g
       key={cell.name()}

@@ -153,7 +153,7 @@ test "on a phone, the numbers on an open Absurd box's route are as large as a pl
 
 // A shortest route never leaves one cell twice, so this is every way that two legs can lie.
 test "no number on a route overlaps another" {
-  layout = Plan { grid: each(BoxSize.large, :huge, :enormous, :absurd).grid() }
+  geometry = Geometry { grid: each(BoxSize.large, :huge, :enormous, :absurd).grid() }
   var legs = List<Move>()
   for index in 0..9 {
     from = Cell { column: index % 3, row: index / 3 }
@@ -164,8 +164,8 @@ test "no number on a route overlaps another" {
     for other in legs.filter(leg => leg.from != one.from) {
       // Each may also be held back by a third leg, which comes the other way.
       for route in [[one, other], [one, other, back(one)], [one, other, back(other)], legs] {
-        (a, b) = (number_spot(layout, one, route), number_spot(layout, other, route))
-        expect (a.x - b.x).hypot(a.y - b.y) >= 2.0 * number_radius(layout)
+        (a, b) = (number_spot(geometry, one, route), number_spot(geometry, other, route))
+        expect (a.x - b.x).hypot(a.y - b.y) >= 2.0 * number_radius(geometry)
       }
     }
   }
@@ -179,21 +179,21 @@ fn back(move: Move) -> Move {
 test "the winning picture is clear of anywhere that a wall or a route's number could be" {
   set_time_limit(120s)
   ordered = Order { size: each(BoxSize.large, :huge, :enormous, :absurd), number: 1 }
-  (packed, layout) = (packer.pack(ordered), Plan { grid: ordered.size.grid() })
+  (packed, geometry) = (packer.pack(ordered), Geometry { grid: ordered.size.grid() })
   tab = open_parcel(ordered)
   tab.resize(each(1280, 390), 800)
   for direction in packed.shortest_route(packed.start) { tab.press(direction.name) }
   wait(3s)
 
   (lid, prize) = (tab.bounding_box(css("#pencil")), tab.bounding_box(css(".prize")))
-  units = layout.width() / lid.width
+  units = geometry.width() / lid.width
   (x, y) = (prize.x + prize.width / 2.0 - lid.x, prize.y + prize.height / 2.0 - lid.y)
-  hole = layout.center(packed.carton.hole)
+  hole = geometry.center(packed.carton.hole)
   expect (x * units - hole.x).hypot(y * units - hole.y) < 0.5
 
   // A partition is 10 wide.
   radius = max(prize.width, prize.height) / 2.0 * units
-  expect layout.cell_size() / 4.0 < radius <= layout.cell_size() / 2.0 - 5.0
+  expect geometry.cell_size() / 4.0 < radius <= geometry.cell_size() / 2.0 - 5.0
   for side in Direction.all {
     from = packed.carton.hole.neighbor(side)
     for leg in Direction.all.map(direction => Move {
@@ -201,8 +201,8 @@ test "the winning picture is clear of anywhere that a wall or a route's number c
       from,
       to: from.neighbor(direction),
     }) {
-      spot = number_spot(layout, leg, [leg])
-      expect (spot.x - hole.x).hypot(spot.y - hole.y) >= radius + number_radius(layout)
+      spot = number_spot(geometry, leg, [leg])
+      expect (spot.x - hole.x).hypot(spot.y - hole.y) >= radius + number_radius(geometry)
     }
   }
 }

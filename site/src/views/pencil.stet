@@ -3,11 +3,11 @@ import browser
 import ../rules/grid { Edge }
 import ../rules/stroke { Pointer, Press, Spot }
 import ../session
-import ./plan { Plan, rim }
+import ./geometry { Geometry, rim }
 
 const cross_shape = "M-13 -13L13 13M13 -13L-13 13"
 
-pub view Pencil(plan: Plan) {
+pub view Pencil(geometry: Geometry) {
   // While no pointer is pressed, this is the tap that a hovering mouse would make.
   var pending: Press? = none
   var pressed_pointer: Int? = none
@@ -15,14 +15,14 @@ pub view Pencil(plan: Plan) {
   fn press(event: PointerEvent) {
     if event.button != 0 or @pressed_pointer is not none { return }
     @pressed_pointer = event.id
-    @pending = Press(locate(plan, event))
+    @pending = Press(locate(geometry, event))
   }
 
   fn move(event: PointerEvent) {
     if @pressed_pointer is none {
-      @pending = Press(locate(plan, event))
+      @pending = Press(locate(geometry, event))
     } else if @pressed_pointer == event.id and edit @pending is some(begun) {
-      begun.move_to(locate(plan, event))
+      begun.move_to(locate(geometry, event))
     }
   }
 
@@ -40,7 +40,7 @@ pub view Pencil(plan: Plan) {
   <svg
     id="pencil"
     class.put-away={session.notes.is_open}
-    viewBox="0 0 {plan.width()} {plan.height()}"
+    viewBox="0 0 {geometry.width()} {geometry.height()}"
     role="img"
     aria-label={summary(session.notes.penciled)}
     on.pointerdown={press(event)}
@@ -51,18 +51,18 @@ pub view Pencil(plan: Plan) {
   >
     for edge in session.notes.penciled key edge.name() {
       is_wrong = session.notes.is_open and not session.parcel.carton.partitions.has(edge)
-      <path class="penciled" class.wrong={is_wrong} d={hand_drawn(plan, edge)} pathLength="1"/>
+      <path class="penciled" class.wrong={is_wrong} d={hand_drawn(geometry, edge)} pathLength="1"/>
     }
-    for edge in session.crossed_out key edge.name() { <Cross plan={plan} edge={edge}/> }
+    for edge in session.crossed_out key edge.name() { <Cross geometry={geometry} edge={edge}/> }
     if @pending is some(pending) {
-      for edge in pending.stroke().edges(plan.grid) key edge.name() {
-        <path class="pending" d={plan.line(edge)}/>
+      for edge in pending.stroke().edges(geometry.grid) key edge.name() {
+        <path class="pending" d={geometry.line(edge)}/>
       }
     }
     if session.ringed is some(cell) {
       <path
         class="ring"
-        transform={plan.place_in(cell)}
+        transform={geometry.place_in(cell)}
         d="M8 -27C-38 -34 -38 28 0 28S38 -24 -8 -31"
       />
     }
@@ -70,8 +70,8 @@ pub view Pencil(plan: Plan) {
 }
 
 // A cross is the same size on every lid, and its pale outline sets it off from the wall.
-view Cross(plan: Plan, edge: Edge) {
-  (start, end) = plan.ends(edge)
+view Cross(geometry: Geometry, edge: Edge) {
+  (start, end) = geometry.ends(edge)
 
   <g class="cross" transform="translate({start.halfway_to(end).pair()})">
     <path class="outline" d={cross_shape}/>
@@ -80,21 +80,22 @@ view Cross(plan: Plan, edge: Edge) {
 }
 
 // The browser's own offsets follow the lid as it leans, which `event.x` and `event.y` don't.
-fn locate(plan: Plan, event: PointerEvent) -> Pointer {
+fn locate(geometry: Geometry, event: PointerEvent) -> Pointer {
   pointer = browser.event_of(event.handle)?.as<MouseEvent>() else panic("a handler has its event")
   sheet = pointer.target?.as<Element>() else panic("only the sheet hears the pointer")
   on_lid = Spot {
-    x: (pointer.offset_x / F64(sheet.client_width) * plan.width() - rim) / plan.cell_size(),
-    y: (pointer.offset_y / F64(sheet.client_height) * plan.height() - rim) / plan.cell_size(),
+    x: (pointer.offset_x / F64(sheet.client_width) * geometry.width() - rim) / geometry.cell_size(),
+    y: (pointer.offset_y / F64(sheet.client_height) * geometry.height() - rim)
+      / geometry.cell_size(),
   }
 
-  cell_pixels = F64(sheet.client_width) / plan.width() * plan.cell_size()
+  cell_pixels = F64(sheet.client_width) / geometry.width() * geometry.cell_size()
   Pointer { on_lid, screen_x: event.client_x, screen_y: event.client_y, cell_pixels }
 }
 
 // Goes along the edge and back, bowing by an amount that's always the same for that edge.
-fn hand_drawn(plan: Plan, edge: Edge) -> Text {
-  (start, end) = plan.ends(edge)
+fn hand_drawn(geometry: Geometry, edge: Edge) -> Text {
+  (start, end) = geometry.ends(edge)
   bow = F64((edge.column * 3 + edge.row * 5) % 7)
   there = start.halfway_to(end).nudged(bow)
   back = start.halfway_to(end).nudged(bow - 7.0)

@@ -24,7 +24,7 @@ pub view Planning() {
     </div>
     if planner.planned is some(planned) {
       <p class="plan-note" role="status">{planned.describe(planner.now)}</p>
-      if planner.lid.is_ring_astray() {
+      if planner.chart.is_ring_astray() {
         <p class="astray">"It can't be run until the battery is in the ring."</p>
       }
       if not planned.steps.is_empty() { <Steps steps={planned.steps}/> }

@@ -5,23 +5,23 @@ import ../planner
 import ../rules/grid { Direction }
 import ../session
 import ./dials { Dials }
+import ./geometry { Geometry }
 import ./ghost { GhostStops }
 import ./lid { Lid }
 import ./pencil { Pencil }
-import ./plan { Plan }
 
 pub view Stage() {
-  live layout = Plan { grid: session.parcel.carton.grid }
+  live geometry = Geometry { grid: session.parcel.carton.grid }
 
   <section class="stage" class.is-planning={planner.is_on} aria-label="The parcel">
-    <div class="floor" style.--aspect={@layout.width() / @layout.height()}>
+    <div class="floor" style.--aspect={@geometry.width() / @geometry.height()}>
       <div class="rig">
         <Dials readings={session.readings}/>
         <Captions/>
         <div class="carton" key={depot.current.code()} data-leaning={session.leaning?.name}>
-          <Lid plan={@layout}/>
-          <Pencil plan={@layout}/>
-          if planner.ghost is some(ghost) { <GhostStops plan={@layout} ghost={ghost}/> }
+          <Lid geometry={@geometry}/>
+          <Pencil geometry={@geometry}/>
+          if planner.ghost is some(ghost) { <GhostStops geometry={@geometry} ghost={ghost}/> }
           <Front/>
         </div>
       </div>

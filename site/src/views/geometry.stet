@@ -11,39 +11,39 @@ const grid_height = 480.0
 
 pub data Point { x: F64, y: F64 }
 
-pub data Plan { grid: Grid }
+pub data Geometry { grid: Grid }
 
-pub fn Plan.cell_size(self) -> F64 { grid_height / F64(@grid.rows) }
-pub fn Plan.grid_width(self) -> F64 { F64(@grid.columns) * @cell_size() }
-pub fn Plan.width(self) -> F64 { rim + @grid_width() + right_rim }
-pub fn Plan.height(self) -> F64 { grid_height + 2.0 * rim }
+pub fn Geometry.cell_size(self) -> F64 { grid_height / F64(@grid.rows) }
+pub fn Geometry.grid_width(self) -> F64 { F64(@grid.columns) * @cell_size() }
+pub fn Geometry.width(self) -> F64 { rim + @grid_width() + right_rim }
+pub fn Geometry.height(self) -> F64 { grid_height + 2.0 * rim }
 
 // Things that sit in a cell are drawn for one that's 100 units wide, and scaled by this.
-pub fn Plan.zoom(self) -> F64 { @cell_size() / 100.0 }
+pub fn Geometry.zoom(self) -> F64 { @cell_size() / 100.0 }
 
 // The top left corner of the cell at this column and row.
-pub fn Plan.corner(self, column: Int, row: Int) -> Point {
+pub fn Geometry.corner(self, column: Int, row: Int) -> Point {
   Point { x: rim + F64(column) * @cell_size(), y: rim + F64(row) * @cell_size() }
 }
 
-pub fn Plan.center(self, cell: Cell) -> Point {
+pub fn Geometry.center(self, cell: Cell) -> Point {
   corner = @corner(cell.column, cell.row)
   Point { x: corner.x + @cell_size() / 2.0, y: corner.y + @cell_size() / 2.0 }
 }
 
-pub fn Plan.ends(self, edge: Edge) -> (Point, Point) {
+pub fn Geometry.ends(self, edge: Edge) -> (Point, Point) {
   next = edge.continuation()
   (@corner(edge.column, edge.row), @corner(next.column, next.row))
 }
 
 // The SVG path along an edge.
-pub fn Plan.line(self, edge: Edge) -> Text {
+pub fn Geometry.line(self, edge: Edge) -> Text {
   (start, end) = @ends(edge)
   "M{start.pair()}L{end.pair()}"
 }
 
 // The SVG transform that puts a drawing in the middle of a cell.
-pub fn Plan.place_in(self, cell: Cell) -> Text {
+pub fn Geometry.place_in(self, cell: Cell) -> Text {
   "translate({@center(cell).pair()}) scale({@zoom()})"
 }
 
