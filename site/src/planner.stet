@@ -3,7 +3,6 @@ import ./depot
 import ./rules/game { Move }
 import ./rules/grid { Direction }
 import ./rules/itinerary { Itinerary }
-import ./rules/scene { Scene }
 import ./saves
 import ./session
 import ./settings
@@ -15,17 +14,7 @@ pub live is_on = @planned is not none
 pub live is_running = @planned is some(planned) and planned.is_running()
 pub live can_run = next_move() is not none
 pub live is_offered = not session.notes.is_open and not session.game.is_won()
-
-pub live now = Scene {
-  order: depot.current,
-  game: session.game,
-  notes: session.notes,
-  help: settings.help,
-  ringed: session.ringed,
-}
-
-pub live chart = @now.chart()
-pub live ghost = if @planned is some(planned) { @chart.ghost(planned.steps) } else { none }
+pub live ghost = if @planned is some(planned) { session.chart.ghost(planned.steps) } else { none }
 
 task end_planning {
   restart on depot.current, @is_offered
@@ -34,7 +23,7 @@ task end_planning {
 }
 
 task interrupt_run {
-  run while session.is_asking or (@planned?.is_disturbed(@now) else false)
+  run while session.is_asking or (@planned?.is_disturbed(session.scene) else false)
 
   stop()
 }
@@ -62,8 +51,7 @@ pub fn steer(direction: Direction) {
 fn add_step(direction: Direction) {
   claim never uses saves.save
 
-  shown = @chart
-  if edit @planned is some(planned) { planned.add(shown, direction) }
+  if edit @planned is some(planned) { planned.add(session.chart, direction) }
 }
 
 pub fn take_back() {
@@ -82,7 +70,7 @@ pub fn stop() {
 
 fn next_move() -> Move? {
   // A tilt does nothing while the saves are awaited, which would pass for a surprise.
-  if saves.state.takes_play { @planned?.next_move(@now) } else { none }
+  if saves.state.takes_play { @planned?.next_move(session.scene) } else { none }
 }
 
 fn tilt_next() {
@@ -96,6 +84,5 @@ fn tilt_next() {
   move = next_move() else return
   session.tilt(move.direction)
   if not settings.help.marks_battery { session.ring(move.to) }
-  after = @now
-  if edit @planned is some(planned) { planned.check_off(move.to, after) }
+  if edit @planned is some(planned) { planned.check_off(move.to, session.scene) }
 }

@@ -10,6 +10,7 @@ import ./rules/order { Order }
 import ./rules/packer
 import ./rules/rattle
 import ./rules/scales
+import ./rules/scene { Scene }
 import ./rules/stroke { Stroke }
 import ./saves
 import ./settings
@@ -31,6 +32,17 @@ pub live marked_cell = if settings.help.marks_battery {
 
 // A cell that the player has ringed in pencil, to keep their place.
 pub var ringed: Cell? = none
+
+pub live scene = Scene {
+  order: depot.current,
+  game: @game,
+  notes: @notes,
+  help: settings.help,
+  ringed: @ringed,
+}
+
+// What the lid of the sealed box shows.
+pub live chart = @scene.chart()
 
 // The keys pencil around this cell.
 live pencil_cell = @ringed else @marked_cell else Cell { column: 0, row: 0 }

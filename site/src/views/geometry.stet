@@ -7,6 +7,9 @@ pub const rim = 48.0
 // On the right it's wider, since a ring has to go round a row's reading.
 pub const right_rim = 64.0
 
+// How far the hand hole's cut edge reaches above its middle, in a cell that's 100 units wide.
+pub const hole_half_height = 27.0
+
 const grid_height = 480.0
 
 pub data Point { x: F64, y: F64 }

@@ -2,6 +2,7 @@ path { fill: none; }
 
 .inside { fill: #7d5223; }
 .partitions { filter: drop-shadow(0 7px 2px #2b1705aa); }
+/* `wall_width` in words.stet has to match this width. */
 .partition { stroke: #f3d9a8; stroke-width: 10; stroke-linecap: round; }
 .fluting { stroke: #b98846; stroke-width: 5; stroke-dasharray: 2 3; }
 

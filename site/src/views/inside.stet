@@ -2,7 +2,6 @@
 import ../rules/game { Move, shortest_moves }
 import ../rules/parcel { Parcel }
 import ./geometry { Geometry, Point, heading, rim }
-import ./tracks { Start }
 
 pub view Floor(geometry: Geometry) {
   <rect
@@ -23,14 +22,6 @@ pub view Partitions(geometry: Geometry, packed: Parcel) {
       <path class="fluting" d={geometry.line(edge)}/>
     }
   </g>
-}
-
-// The word keeps clear of the first leg's number.
-pub view RouteStart(geometry: Geometry, packed: Parcel) {
-  <Start
-    geometry={geometry}
-    is_named_above={shortest_moves(packed)[0].direction is :down | :right}
-  />
 }
 
 pub view Route(geometry: Geometry, packed: Parcel) {

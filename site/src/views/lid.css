@@ -1,5 +1,4 @@
 svg {
-  --label-size: 19px;
   --label-ground: #e3bc84;
   --start-ink: #0f5f5b;
   display: block;
@@ -31,24 +30,12 @@ text { fill: var(--print); font-weight: 700; text-anchor: middle; dominant-basel
 .cut-edge { fill: #9a6a30; }
 .darkness { fill: #21140a; }
 
-/* A word's outline hides any grid line or track that it crosses. */
-svg :global(.cell-label) {
-  font: 700 var(--label-size) var(--font-heading);
-  text-anchor: middle;
-  dominant-baseline: central;
-  stroke: var(--label-ground);
-  stroke-width: 0.3em;
-  stroke-linejoin: round;
-  paint-order: stroke;
-}
-
 .open { --label-ground: #7d5223; --start-ink: #bfe6df; }
 .open .grid-line { stroke: #d5a666; }
 .hand-hole { fill: var(--print); }
 .open .hand-hole { fill: #f3d9a8; }
 
 @media (width < 40rem) {
-  svg { --label-size: 24px; }
   .coordinate, .column-grams, .row-grams { font-size: 24px; }
   .grid-line { stroke-width: 2.5; }
 }

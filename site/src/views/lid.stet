@@ -1,16 +1,16 @@
 // The top of the carton, which is also the player's map.
 import ../planner
-import ../rules/grid { Cell, Direction, Edge, column_letter }
+import ../rules/grid { Cell, column_letter }
 import ../rules/scales { far_share }
 import ../session
 import ../settings
 import ./battery { Battery, Outline, Sliding }
 import ./celebration { Celebration }
-import ./geometry { Geometry, right_rim, rim }
+import ./geometry { Geometry, hole_half_height, right_rim, rim }
 import ./ghost { GhostRoute }
-import ./inside { Flaps, Floor, Partitions, Route, RouteStart }
-import ./tracks { Bumps, Tracks }
-import ./word { Word }
+import ./inside { Flaps, Floor, Partitions, Route }
+import ./tracks { Bumps, Start, Tracks }
+import ./words { HoleWords }
 
 pub view Lid(geometry: Geometry) {
   live hole = session.parcel.carton.hole
@@ -30,7 +30,7 @@ pub view Lid(geometry: Geometry) {
 
     // The walls come after the words, which then can't hide one in any font.
     if session.notes.is_open {
-      <RouteStart geometry={geometry} packed={session.parcel}/>
+      <Start geometry={geometry}/>
       <Partitions geometry={geometry} packed={session.parcel}/>
       <Route geometry={geometry} packed={session.parcel}/>
       <Flaps geometry={geometry}/>
@@ -85,32 +85,11 @@ view HandHole(geometry: Geometry) {
     <rect transform={@placing} x="-40" y="-24" width="80" height="48" rx="24"/>
   </clipPath>
   <g class="hand-hole" transform={@placing}>
-    if not session.game.is_won() {
-      <Word geometry={geometry} text="HAND" y={-word_distance(geometry, :up)}/>
-      <Word geometry={geometry} text="HOLE" y={word_distance(geometry, :down)}/>
-    }
-    <rect class="cut-edge" x="-42" y="-27" width="84" height="53" rx="26"/>
+    if not session.game.is_won() { <HoleWords geometry={geometry}/> }
+    <rect class="cut-edge" x="-42" y={-hole_half_height} width="84" height="53" rx="26"/>
     <rect class="darkness" x="-40" y="-23" width="80" height="47" rx="24"/>
   </g>
   <g clip-path="url(#through-hole)"><RealBattery geometry={geometry}/></g>
-}
-
-// A word lies against the hole. If a wall would then run through it, it goes beyond that wall.
-fn word_distance(geometry: Geometry, side: Direction) -> F64 {
-  beside_hole = 27.0 * geometry.zoom() + word.half_height
-  to_wall = geometry.cell_size() / 2.0
-  is_crowded = beside_hole > to_wall - word.clearance
-  if is_crowded and shows_wall(session.parcel.carton.hole.edge(side)) {
-    to_wall + word.clearance
-  } else {
-    beside_hole
-  }
-}
-
-// A word that made way for a hidden partition would give it away.
-fn shows_wall(edge: Edge) -> Bool {
-  planner.chart.carton.partitions.has(edge)
-    or (session.notes.is_open and session.parcel.carton.partitions.has(edge))
 }
 
 view RealBattery(geometry: Geometry) {

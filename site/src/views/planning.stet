@@ -1,6 +1,7 @@
 // The part of the slip on which a route is planned.
 import ../planner
 import ../rules/grid { Direction }
+import ../session
 
 pub view Planning() {
   <div class="planning" role="group" aria-label="Planning">
@@ -23,8 +24,8 @@ pub view Planning() {
       }
     </div>
     if planner.planned is some(planned) {
-      <p class="plan-note" role="status">{planned.describe(planner.now)}</p>
-      if planner.chart.is_ring_astray() {
+      <p class="plan-note" role="status">{planned.describe(session.scene)}</p>
+      if session.chart.is_ring_astray() {
         <p class="astray">"It can't be run until the battery is in the ring."</p>
       }
       if not planned.steps.is_empty() { <Steps steps={planned.steps}/> }
