@@ -3,8 +3,16 @@ import ./samples { at }
 
 const floor = Grid { columns: 4, rows: 3 }
 
+// A cell is 40 pixels wide.
+fn pointer(x: F64, y: F64, screen_x: F64, screen_y: F64 = 0.0) -> Pointer {
+  Pointer { on_lid: Spot { x, y }, screen_x, screen_y, cell_pixels: 40.0 }
+}
+
+// A press that goes from one spot to another, on a lid that keeps still.
 fn line(x: F64, y: F64, to_x: F64, to_y: F64) -> Stroke {
-  Stroke { from: Spot { x, y }, to: Spot { x: to_x, y: to_y } }
+  var press = Press(pointer(x, y, 40.0 * x, screen_y: 40.0 * y))
+  press.move_to(pointer(to_x, to_y, 40.0 * to_x, screen_y: 40.0 * to_y))
+  press.stroke()
 }
 
 test "a tap picks the nearest line, even if the hand shakes" {
@@ -73,17 +81,15 @@ test "on any grid, a stroke from one crossing to another picks the lines between
     == passed.map(row => Cell { column: at_line, row }.edge(:left))
 }
 
-// A cell is 40 pixels wide.
-fn pointer(x: F64, y: F64, screen_x: F64) -> Pointer {
-  Pointer { on_lid: Spot { x, y }, screen_x, screen_y: 0.0, cell_pixels: 40.0 }
-}
-
-test "a press is a tap until it has moved on the screen, and is then a drag wherever it goes" {
+test "a press is a tap until it has moved on the screen, and then a drag unless it comes back" {
+  pressed = Spot { x: 1.5, y: 1.0 }
   var press = Press(pointer(1.5, 1.0, 100.0))
   press.move_to(pointer(3.0, 2.0, 111.0))
-  expect press.stroke() == line(1.5, 1.0, 1.5, 1.0)
+  expect press.stroke() == :tap(pressed)
   press.move_to(pointer(1.825, 1.0, 113.0))
-  expect press.stroke() == line(1.5, 1.0, 1.825, 1.0)
+  expect press.stroke() == :drag(pressed, Spot { x: 1.825, y: 1.0 })
   press.move_to(pointer(3.0, 1.0, 100.0))
-  expect press.stroke() == line(1.5, 1.0, 3.0, 1.0)
+  expect press.stroke() == :drag(pressed, Spot { x: 3.0, y: 1.0 })
+  press.move_to(pointer(1.775, 1.0, 200.0))
+  expect press.stroke() == :tap(pressed)
 }

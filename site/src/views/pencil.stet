@@ -1,40 +1,44 @@
 // The player's own marks, on a clear sheet that lies over the lid and hears the pointer.
 import browser
 import ../rules/grid { Edge }
-import ../rules/stroke { Pointer, Press, Spot }
+import ../rules/stroke { Pointer, Press, Spot, Stroke }
 import ../session
 import ./geometry { Geometry, rim }
 
 const cross_shape = "M-13 -13L13 13M13 -13L-13 13"
 
-pub view Pencil(geometry: Geometry) {
-  // While no pointer is pressed, this is the tap that a hovering mouse would make.
-  var pending: Press? = none
-  var pressed_pointer: Int? = none
+type Hand = away | hovering(Spot) | pressing(pointer_id: Int, press: Press)
 
-  fn press(event: PointerEvent) {
-    if event.button != 0 or @pressed_pointer is not none { return }
-    @pressed_pointer = event.id
-    @pending = Press(locate(geometry, event))
+// What would be drawn if the hand clicked, or let go, just now.
+fn Hand.stroke(self) -> Stroke? {
+  match self {
+    :away => none
+    :hovering(spot) => Stroke.tap(spot)
+    :pressing(_, press) => press.stroke()
+  }
+}
+
+pub view Pencil(geometry: Geometry) {
+  var hand = Hand.away
+
+  fn begin(event: PointerEvent) {
+    if event.button != 0 or @hand is :pressing(_, _) { return }
+    @hand = :pressing(event.id, Press(locate(geometry, event)))
   }
 
   fn move(event: PointerEvent) {
-    if @pressed_pointer is none {
-      @pending = Press(locate(geometry, event))
-    } else if @pressed_pointer == event.id and edit @pending is some(begun) {
-      begun.move_to(locate(geometry, event))
+    if edit @hand is :pressing(pointer_id, press) {
+      if pointer_id == event.id { press.move_to(locate(geometry, event)) }
+    } else {
+      @hand = :hovering(locate(geometry, event).on_lid)
     }
   }
 
   fn release(event: PointerEvent) {
-    if @pressed_pointer != event.id { return }
-    if @pending is some(finished) { session.draw(finished.stroke()) }
-    lift()
-  }
-
-  fn lift() {
-    @pending = none
-    @pressed_pointer = none
+    if @hand is :pressing(pointer_id, press) and pointer_id == event.id {
+      session.draw(press.stroke())
+      @hand = :away
+    }
   }
 
   <svg
@@ -43,19 +47,19 @@ pub view Pencil(geometry: Geometry) {
     viewBox="0 0 {geometry.width()} {geometry.height()}"
     role="img"
     aria-label={summary(session.notes.penciled)}
-    on.pointerdown={press(event)}
+    on.pointerdown={begin(event)}
     on.pointermove={move(event)}
     on.pointerup={release(event)}
-    on.pointercancel={lift()}
-    on.pointerleave={if @pressed_pointer is none { lift() }}
+    on.pointercancel={@hand = :away}
+    on.pointerleave={if @hand is :hovering(_) { @hand = :away }}
   >
     for edge in session.notes.penciled key edge.name() {
       is_wrong = session.notes.is_open and not session.parcel.carton.partitions.has(edge)
       <path class="penciled" class.wrong={is_wrong} d={hand_drawn(geometry, edge)} pathLength="1"/>
     }
     for edge in session.crossed_out key edge.name() { <Cross geometry={geometry} edge={edge}/> }
-    if @pending is some(pending) {
-      for edge in pending.stroke().edges(geometry.grid) key edge.name() {
+    if @hand.stroke() is some(pending) {
+      for edge in pending.edges(geometry.grid) key edge.name() {
         <path class="pending" d={geometry.line(edge)}/>
       }
     }
